@@ -1,0 +1,17 @@
+# Notes
+
+## Open questions
+- The spec doesn't say what an empty stream reads. It has no reading, since zero would look like a
+  total loss of variety to a caller who watches for one.
+- The spec doesn't say when a key is dominant. It's taken to be one that's known to make up more
+  than half of the stream, so there's at most one at a time.
+
+## Rules that must always hold
+1. While my distinct keys fit in memory, their counts are exact and the result says so. Once they
+   don't, it never says so again.
+2. A stream of one repeated key reads zero.
+3. No reading is negative, or more than a stream of that length could have.
+4. No more keys are kept than I allowed, however long the stream is.
+5. An estimate is close to the real entropy, even if the stream is nearly uniform or nearly
+   constant.
+6. Adding a key always finishes, whatever random number I pass.
