@@ -1,47 +1,67 @@
 import ./plain
 
-fn reading_of(keys: [Int]) -> Reading {
-  var meter = Meter<Int>.new()
-  for key in keys { meter.add(key) }
-  meter.reading() else panic("the stream is empty")
+fn meter_of(keys: [Int], capacity: Capacity, seed: Int = 0) -> Meter<Int> {
+  var meter = Meter<Int>.new(capacity), rng = random.new(seed)
+  for key in keys { meter.add(key, rng.next()) }
+  meter
 }
 
-test "an empty stream has no reading" { expect Meter<Int>.new().reading() is none }
+fn reading_of(keys: [Int], capacity: Capacity, seed: Int = 0) -> Reading {
+  meter_of(keys, capacity, seed).reading() else panic("the stream is empty")
+}
+
+test "an empty stream has no reading" { expect Meter<Int>.new(1).reading() is none }
 
 test "four equally common keys are two bits" {
-  expect reading_of([1, 2, 3, 4, 4, 3, 2, 1])
-    == Reading { bits: 2.0, equivalent_keys: 4.0, length: 8 }
+  expect reading_of([1, 2, 3, 4, 4, 3, 2, 1], 4)
+    == Reading { bits: 2.0, equivalent_keys: 4.0, is_exact: true, length: 8 }
 }
 
 test "one repeated key is zero bits" {
   length = each(1, 2, 3, 1000)
-  expect reading_of(List.filled(length, 7)) == Reading { bits: 0.0, equivalent_keys: 1.0, length }
+  expect reading_of(List.filled(length, 7), each(1, Int.max_value()))
+    == Reading { bits: 0.0, equivalent_keys: 1.0, is_exact: true, length }
 }
 
 test "keys that all differ read as much as their number allows, and no more" {
   length = each(1..60)
-  reading = reading_of(List.filled_by(length, at => at))
+  reading = reading_of(List.filled_by(length, at => at), each(1, 8, 60))
   expect F64(length).log2() - 1e-12 <= reading.bits <= F64(length).log2()
   expect F64(length) - 1e-9 <= reading.equivalent_keys <= F64(length)
 }
 
-// With so few keys, generated streams have plenty of repeats.
+// With so few keys and so little room, generated streams both repeat and overflow.
 type FewKeys = Int where 0 <= it < 8
-type Stream = List<FewKeys> where it.size >= 1
+type Small = Int where 1 <= it <= 8
 
-test "the entropy is the textbook's" (stream: Stream) {
-  keys = stream.map(key => Int(key))
-  reading = reading_of(keys)
-  expect reading.bits.is_near(plain.entropy_of(keys), 1e-12)
-  expect reading.equivalent_keys.is_near(F64(2).pow(plain.entropy_of(keys)), 1e-12)
+test "each reading agrees with a list of all the keys" (stream: [(FewKeys, u64)], capacity: Small) {
+  var meter = Meter<Int>.new(capacity), keys = List<Int>()
+  for (key, random_number) in stream {
+    meter.add(key, random_number)
+    keys.push(key)
+
+    fits = Set.of(keys).size <= capacity
+    reading = meter.reading() else panic("a key was added")
+    expect reading.is_exact == fits and reading.length == keys.size
+    expect meter.tallies.size <= capacity
+    expect 0.0 <= reading.bits <= F64(keys.size).log2()
+    expect (reading.bits == 0.0) == keys.all(other => other == key)
+    expect reading.equivalent_keys.is_near(F64(2).pow(reading.bits), 1e-9)
+    if fits { expect reading.bits.is_near(plain.entropy_of(keys), 1e-12) }
+
+    for asked in 0..8 {
+      count = keys.count(other => other == asked)
+      expect meter.exact_count(asked) == if fits { some(count) } else { none }
+    }
+  }
 }
 
 data Route { host: Text, port_number: u16 }
 
 test "a key can be borrowed text or a record" {
-  var words = Meter<Text>.new(), routes = Meter<Route>.new()
-  for word in "to be or not to be".words() { words.add(word) }
-  for port_number in [u16(80), 443] { routes.add(Route { host: "shop", port_number }) }
+  var words = Meter<Text>.new(4), routes = Meter<Route>.new(4)
+  for word in "to be or not to be".words() { words.add(word, 0) }
+  for port_number in [u16(80), 443] { routes.add(Route { host: "shop", port_number }, 0) }
 
   expect words.reading() is some(reading) and reading.bits.is_near(1.9182958340544896, 1e-12)
   expect routes.reading()?.bits == 1.0

@@ -1,14 +1,20 @@
-// Works out a stream's entropy from how often its keys occurred.
+// Works out a stream's entropy from the tallies of its keys.
+//
+// A key that occurs n times has a surprise of n * log2(length / n) bits, and entropy is the keys'
+// total surprise divided by the stream's length. A position adds to that total what its key's
+// surprise gains from it, counting from the end of the stream. The gains of the counted positions
+// are known. The tallies' first positions are a random sample, and stand for all the others.
 
-// Returns the entropy, in bits, of a stream whose keys have these counts.
-pub fn of_counts(counts: [Int], length: Int) -> F64 {
+import ./sampling { Tally }
+
+const ln_2 = F64(2).ln()
+
+// Returns the entropy in bits. If the tallies count every position, only rounding makes it inexact.
+pub fn estimate(tallies: [Tally], length: Int) -> F64 {
   require length >= 1
 
-  var total = 0.0
-  for count in counts { total += surprise(F64(count), F64(length)) }
-
   // Only rounding can take the mean outside these limits.
-  (total / F64(length)).clamp(0.0, F64(length).log2())
+  (total_surprise(tallies, length) / F64(length)).clamp(0.0, F64(length).log2())
 }
 
 // Returns how many equally common keys have this entropy.
@@ -19,6 +25,28 @@ pub fn equivalent_keys(bits: F64, length: Int) -> F64 {
   bits.exp2().clamp(1.0, F64(length))
 }
 
-// The bits that all of one key's occurrences carry together. Entropy is the sum of this over the
-// keys, divided by the stream's length.
+fn total_surprise(tallies: [Tally], length: Int) -> F64 {
+  var counted = 0.0, gains = 0.0, gaps = 0.0, uncounted = length
+  for tally in tallies {
+    gap = sampling.mean_gap(tally.rate)
+    counted += surprise(F64(tally.count), F64(length))
+    gains += gap * gain(F64(tally.count), F64(length))
+    gaps += gap
+    uncounted -= tally.count
+  }
+
+  // The number of uncounted positions is known exactly, so the sample only has to give their mean
+  // gain. Otherwise the luck of how many were picked would swamp a nearly uniform stream's reading.
+  // A tiny meter can be left with no sample, and has then seen none of those keys recur.
+  mean_gain = if gaps > 0.0 { gains / gaps } else { gain(1.0, F64(length)) }
+  counted + F64(uncounted) * mean_gain
+}
+
 fn surprise(count: F64, length: F64) -> F64 { count * (length / count).log2() }
+
+// This is surprise(count) - surprise(count - 1), without the loss of digits in that subtraction.
+fn gain(count: F64, length: F64) -> F64 {
+  earlier = count - 1.0
+  dilution = if earlier == 0.0 { 0.0 } else { earlier * (1.0 / earlier).log1p() / ln_2 }
+  (length / count).log2() - dilution
+}

@@ -1,0 +1,31 @@
+import ./sampling { Rate, every_position }
+
+test "a key's gains add up to its surprise" {
+  var total = 0.0
+  for count in 1..=500 {
+    total += gain(F64(count), 500.0)
+    expect total.is_near(surprise(F64(count), 500.0), 1e-10)
+  }
+}
+
+test "a gain keeps its digits at a huge count" {
+  expect gain(1e18, 8e18).is_near(3.0 - 1.0 / ln_2, 1e-12)
+}
+
+test "uncounted positions gain what the sampled ones do" {
+  // Of 16 positions, a count of 1 has a surprise and a gain of 4. For 2, those are 6 and 2.
+  tallies = [1, 2].map(count => Tally { count, rate: every_position / 4 })
+  expect estimate(tallies, 16).is_near((4.0 + 6.0 + 13.0 * 3.0) / 16.0, 1e-12)
+}
+
+test "with no sample, uncounted positions are taken to differ" { expect estimate([], 16) == 4.0 }
+
+// Any five of these add up to an Int.
+type Count = Int where 1 <= it <= 1 << 60
+type Samples = List<(Count, Rate)> where it.size <= 4
+
+test "the limits only ever correct rounding" (samples: Samples, extra: Count) {
+  tallies = samples.map(((count, rate)) => Tally { count, rate })
+  length = tallies.sum(tally => tally.count) + extra
+  expect (total_surprise(tallies, length) / F64(length)).is_near(estimate(tallies, length), 1e-12)
+}
