@@ -56,7 +56,7 @@ pub fn Meter.add(edit self, key: K, random_number: u64) {
     }
 
     @rate = sampling.lowered(@rate)
-    thin_all(edit @tallies, @rate, edit rng)
+    thin_all(edit @tallies, @rate, @length, edit rng)
   }
 }
 
@@ -84,8 +84,18 @@ pub fn Meter.reading(self) -> Reading? {
   }
 }
 
-// Thins each tally to a lower rate, and forgets the keys that have no picked position left.
-fn thin_all<K: Key + Copy + Owned>(edit tallies: Map<K, Tally>, rate: Rate, edit rng: Rng) {
-  for _, edit tally in tallies { tally.thin(rate, edit rng) }
+// Thins the tallies to a lower rate, and forgets the keys that have no picked position left.
+fn thin_all<K: Key + Copy + Owned>(
+  edit tallies: Map<K, Tally>,
+  rate: Rate,
+  length: Int,
+  edit rng: Rng,
+) {
+  // A dominant key is spared. In a nearly constant stream, the few positions that it would lose
+  // could be as many as all the other keys have.
+  for _, edit tally in tallies {
+    if not tally.is_dominant(length) { tally.thin(rate, edit rng) }
+  }
+
   tallies.retain((_, tally) => tally.count > 0)
 }

@@ -56,6 +56,22 @@ test "each reading agrees with a list of all the keys" (stream: [(FewKeys, u64)]
   }
 }
 
+test "one key among strays that all differ reads its real entropy, however small the meter" {
+  keys = List.filled_by(5000, at => if at % 50 == 49 { at } else { 0 })
+  reading = reading_of(keys, each(1, 2, 16), seed: each(0..5))
+  expect not reading.is_exact and reading.bits.is_near(plain.entropy_of(keys), 1e-12)
+}
+
+test "a key that's dominant from the start is never miscounted" (strays: [u8], capacity: Small) {
+  keys = [-1] + strays.flat_map(stray => [-1, Int(stray)])
+  expect meter_of(keys, capacity).tallies.get(-1)?.count == strays.size + 1
+}
+
+test "a key that's no longer dominant gives up its place" {
+  keys = List.filled_by(10_000, at => if at < 3 { 0 } else { at })
+  expect not meter_of(keys, 2).tallies.has(0)
+}
+
 data Route { host: Text, port_number: u16 }
 
 test "a key can be borrowed text or a record" {

@@ -26,23 +26,47 @@ pub fn equivalent_keys(bits: F64, length: Int) -> F64 {
 }
 
 fn total_surprise(tallies: [Tally], length: Int) -> F64 {
-  var counted = 0.0, gains = 0.0, gaps = 0.0, uncounted = length
+  uncounted = F64(length - tallies.sum(tally => tally.count))
+  dominant = tallies.first_where(tally => tally.is_dominant(length))
+    else return Sample.of(tallies, length).surprise_with(uncounted)
+
+  // The dominant key missed its own share of the uncounted positions, which is none if it was
+  // never thinned. The other keys' sample only stands for what's left.
+  others = Sample.of(tallies.filter(tally => not tally.is_dominant(length)), length)
+  own_gap = sampling.mean_gap(dominant.rate)
+  missed = if others.gaps > 0.0 { uncounted * (own_gap / (own_gap + others.gaps)) } else { 0.0 }
+  dominant_surprise(F64(dominant.count) + missed, F64(length - dominant.count) - missed)
+    + others.surprise_with(uncounted - missed)
+}
+
+// Totals over the keys that aren't dominant. Each key's gain is weighted by its rate's mean gap,
+// which is how many uncounted positions it stands for.
+type Sample { length: F64, counted_surprise: F64 = 0.0, gains: F64 = 0.0, gaps: F64 = 0.0 }
+
+fn Sample.of(tallies: [Tally], length: Int) -> Sample {
+  var sample = Sample { length: F64(length) }
   for tally in tallies {
     gap = sampling.mean_gap(tally.rate)
-    counted += surprise(F64(tally.count), F64(length))
-    gains += gap * gain(F64(tally.count), F64(length))
-    gaps += gap
-    uncounted -= tally.count
+    sample.counted_surprise += surprise(F64(tally.count), sample.length)
+    sample.gains += gap * gain(F64(tally.count), sample.length)
+    sample.gaps += gap
   }
 
-  // The number of uncounted positions is known exactly, so the sample only has to give their mean
-  // gain. Otherwise the luck of how many were picked would swamp a nearly uniform stream's reading.
+  sample
+}
+
+// The number of uncounted positions is known, so the sample only has to give their mean gain.
+// Otherwise the luck of how many were picked would swamp a nearly uniform stream's reading.
+fn Sample.surprise_with(self, uncounted: F64) -> F64 {
   // A tiny meter can be left with no sample, and has then seen none of those keys recur.
-  mean_gain = if gaps > 0.0 { gains / gaps } else { gain(1.0, F64(length)) }
-  counted + F64(uncounted) * mean_gain
+  mean_gain = if @gaps > 0.0 { @gains / @gaps } else { gain(1.0, @length) }
+  @counted_surprise + uncounted * mean_gain
 }
 
 fn surprise(count: F64, length: F64) -> F64 { count * (length / count).log2() }
+
+// This is surprise(count, count + others), but keeps its digits when that ratio is very near 1.
+fn dominant_surprise(count: F64, others: F64) -> F64 { count * (others / count).log1p() / ln_2 }
 
 // This is surprise(count) - surprise(count - 1), without the loss of digits in that subtraction.
 fn gain(count: F64, length: F64) -> F64 {

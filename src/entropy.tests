@@ -20,6 +20,21 @@ test "uncounted positions gain what the sampled ones do" {
 
 test "with no sample, uncounted positions are taken to differ" { expect estimate([], 16) == 4.0 }
 
+test "a dominant key gets back its share of the uncounted positions" {
+  // Of the 8 that are uncounted, 2 go to the dominant key, and 6 gain 3 bits each.
+  tallies = [
+    Tally { count: 22, rate: every_position / 2 },
+    Tally { count: 2, rate: every_position / 4 },
+  ]
+  expected = 24.0 * F64(32.0 / 24.0).log2() + 2.0 * 4.0 + 6.0 * 3.0
+  expect estimate(tallies, 32).is_near(expected / 32.0, 1e-12)
+}
+
+test "one stray key in a huge stream keeps its digits" {
+  tallies = [(1 << 60) - 1, 1].map(count => Tally { count, rate: every_position })
+  expect (estimate(tallies, 1 << 60) * F64(1 << 60)).is_near(60.0 + 1.0 / ln_2, 1e-9)
+}
+
 // Any five of these add up to an Int.
 type Count = Int where 1 <= it <= 1 << 60
 type Samples = List<(Count, Rate)> where it.size <= 4

@@ -28,6 +28,9 @@ pub fn lowered(rate: Rate) -> Rate {
 // A key's occurrences from its first picked position on, and the rate that it was picked at.
 pub data Tally { count: Int, rate: Rate }
 
+// Whether the key is known to make up more than half of a stream.
+pub fn Tally.is_dominant(self, length: Int) -> Bool { @count > length / 2 }
+
 // Makes the tally what it might have been if the lower rate had applied from the start. That
 // leaves a count of 0 if none of the key's positions would have been picked.
 pub fn Tally.thin(edit self, rate: Rate, edit rng: Rng) {
