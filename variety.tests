@@ -1,4 +1,4 @@
-import ./plain
+import ./tests/plain
 
 fn meter_of(keys: [Int], capacity: Capacity, seed: Int = 0) -> Meter<Int> {
   var meter = Meter<Int>.new(capacity), rng = random.new(seed)
