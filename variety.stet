@@ -3,6 +3,8 @@
 
 pub module
 
+must only panic explicitly
+
 import random { Rng }
 import ./src/entropy
 import ./src/sampling { Rate, Tally, every_position }
@@ -30,15 +32,37 @@ pub type Meter<K: Key + Copy + Owned> {
   rate: Rate,
   tallies: Map<K, Tally>,
 }
+  // However long the stream is, no more keys are kept than the caller allowed.
+  claim @tallies.size <= @capacity
+  claim every _, tally in @tallies { tally.count >= 1 }
+  claim total_count(@tallies) <= @length
 
 // Memory is only taken as keys arrive, so a generous capacity costs nothing until it's needed.
 pub fn Meter.new(capacity: Capacity) -> Meter<K> {
+  claim result.capacity == capacity and result.length == 0 and result.is_exact()
+  claim every key: K { result.exact_count(key) == 0 }
+
   Meter { capacity, length: 0, rate: every_position, tallies: Map() }
 }
 
 // Adds the stream's next key. Pass a fresh random number with each one. The same keys and numbers
 // always give the same readings.
 pub fn Meter.add(edit self, key: K, random_number: u64) {
+  spec fits = (old self).counted(key) > 0 or (old self).kept() < old @capacity
+
+  claim terminates
+  claim @length == old @length + 1 and @capacity == old @capacity
+  claim @is_exact() == ((old self).is_exact() and fits)
+  claim if @is_exact() {
+    @kept() == (old self).kept() + Int((old self).counted(key) == 0)
+  }
+
+  claim if @is_exact() {
+    every other: K {
+      @counted(other) == (old self).counted(other) + Int(other == key)
+    }
+  }
+
   @length += 1
   if edit @tallies.get(key) is some(tally) {
     tally.count += 1
@@ -50,6 +74,16 @@ pub fn Meter.add(edit self, key: K, random_number: u64) {
   var rng = random.stream(random_number, @length)
   ticket = sampling.draw_ticket(edit rng)
   while ticket < @rate {
+    decreases @rate
+    invariant @tallies.size <= @capacity
+    invariant every _, tally in @tallies { tally.count >= 1 }
+    invariant total_count(@tallies) < @length
+    invariant if @rate == every_position {
+      (old self).is_exact() and identical(@tallies, old @tallies)
+    } else {
+      not ((old self).is_exact() and fits)
+    }
+
     if @tallies.size < @capacity {
       @tallies[key] = Tally { count: 1, rate: @rate }
       return
@@ -73,6 +107,18 @@ pub fn Meter.exact_count(self, key: K) -> Int? {
 // Returns the variety of all the keys so far, or none if there haven't been any. It takes time in
 // proportion to the number of keys that are kept.
 pub fn Meter.reading(self) -> Reading? {
+  claim (result is none) == (@length == 0)
+  claim if result is some(reading) {
+    reading.length == @length
+      and reading.is_exact == @is_exact()
+      and 0.0 <= reading.bits <= F64(@length).log2()
+      and 1.0 <= reading.equivalent_keys <= F64(@length)
+  }
+
+  claim every key: K {
+    if result is some(reading) and @counted(key) == @length { reading.bits == 0.0 }
+  }
+
   if @length == 0 { return none }
 
   bits = entropy.estimate(@tallies.values(), @length)
@@ -84,6 +130,16 @@ pub fn Meter.reading(self) -> Reading? {
   }
 }
 
+// How many keys have a tally.
+pub spec fn Meter.kept(self) -> Int { @tallies.size }
+
+// How many of a key's occurrences are in its tally.
+pub spec fn Meter.counted(self, key: K) -> Int { @tallies.get(key)?.count else 0 }
+
+spec fn total_count<K: Key>(tallies: Map<K, Tally>) -> Int {
+  tallies.values().sum(tally => tally.count)
+}
+
 // Thins the tallies to a lower rate, and forgets the keys that have no picked position left.
 fn thin_all<K: Key + Copy + Owned>(
   edit tallies: Map<K, Tally>,
@@ -91,6 +147,12 @@ fn thin_all<K: Key + Copy + Owned>(
   length: Int,
   edit rng: Rng,
 ) {
+  proved require every _, tally in tallies { tally.count >= 1 }
+
+  claim tallies.size <= old tallies.size
+  claim every _, tally in tallies { tally.count >= 1 }
+  claim total_count(tallies) <= total_count(old tallies)
+
   // A dominant key is spared. In a nearly constant stream, the few positions that it would lose
   // could be as many as all the other keys have.
   for _, edit tally in tallies {

@@ -12,21 +12,43 @@ const ln_2 = F64(2).ln()
 // Returns the entropy in bits. If the tallies count every position, only rounding makes it inexact.
 pub fn estimate(tallies: [Tally], length: Int) -> F64 {
   require length >= 1
+  proved require could_be_from(tallies, length)
 
-  // Only rounding can take the mean outside these limits.
-  (total_surprise(tallies, length) / F64(length)).clamp(0.0, F64(length).log2())
+  claim 0.0 <= result <= F64(length).log2()
+  claim if any tally in tallies { tally.count == length } { result == 0.0 }
+
+  is_constant = tallies.any(tally => tally.count == length)
+  bits = if is_constant { 0.0 } else { total_surprise(tallies, length) / F64(length) }
+  rounded_into(bits, 0.0, F64(length).log2())
 }
 
 // Returns how many equally common keys have this entropy.
 pub fn equivalent_keys(bits: F64, length: Int) -> F64 {
   require length >= 1
 
-  // Rounding can make exp2(log2(length)) a little more than length.
-  bits.exp2().clamp(1.0, F64(length))
+  claim 1.0 <= result <= F64(length)
+
+  rounded_into(bits.exp2(), 1.0, F64(length))
+}
+
+// The formulas can't leave their limits, but rounding can, by a few of the last digits.
+fn rounded_into(value: F64, low: F64, high: F64) -> F64 {
+  claim low <= result <= high
+  claim if value == low { result == low }
+
+  limited = value.clamp(low, high)
+  if low <= limited <= high { limited } else { panic("an estimate isn't a number") }
+}
+
+// Whether a stream of this length could have left these tallies.
+spec fn could_be_from(tallies: [Tally], length: Int) -> Bool {
+  (every tally in tallies { tally.count >= 1 }) and tallies.sum(tally => tally.count) <= length
 }
 
 fn total_surprise(tallies: [Tally], length: Int) -> F64 {
-  uncounted = F64(length - tallies.sum(tally => tally.count))
+  proved require could_be_from(tallies, length)
+
+  uncounted = F64(uncounted_positions(tallies, length))
   dominant = tallies.first_where(tally => tally.is_dominant(length))
     else return Sample.of(tallies, length).surprise_with(uncounted)
 
@@ -37,6 +59,19 @@ fn total_surprise(tallies: [Tally], length: Int) -> F64 {
   missed = if others.gaps > 0.0 { uncounted * (own_gap / (own_gap + others.gaps)) } else { 0.0 }
   dominant_surprise(F64(dominant.count) + missed, F64(length - dominant.count) - missed)
     + others.surprise_with(uncounted - missed)
+}
+
+fn uncounted_positions(tallies: [Tally], length: Int) -> Int {
+  proved require could_be_from(tallies, length)
+
+  var left = length
+  for at, tally in tallies {
+    invariant left >= tallies[at..].sum(later => later.count)
+
+    left -= tally.count
+  }
+
+  left
 }
 
 // Totals over the keys that aren't dominant. Each key's gain is weighted by its rate's mean gap,

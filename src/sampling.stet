@@ -36,6 +36,8 @@ pub fn Tally.is_dominant(self, length: Int) -> Bool { @count > length / 2 }
 pub fn Tally.thin(edit self, rate: Rate, edit rng: Rng) {
   require @count >= 1
 
+  claim 0 <= @count <= old @count
+
   stays_picked = rng.below(@rate) < rate
   @rate = rate
   if stays_picked { return }
