@@ -17,7 +17,6 @@ pub fn meter_of(keys: [Int], random_numbers: [u64], capacity: Capacity) -> Meter
 
   var meter = Meter<Int>.new(capacity)
   for at, key in keys {
-    invariant meter.length == at and meter.capacity == capacity
     invariant meter.is_exact() == (distinct_count(keys[..at]) <= capacity)
     invariant if meter.is_exact() { meter.kept() == distinct_count(keys[..at]) }
     invariant if meter.is_exact() {

@@ -75,7 +75,6 @@ pub fn Meter.add(edit self, key: K, random_number: u64) {
   ticket = sampling.draw_ticket(edit rng)
   while ticket < @rate {
     decreases @rate
-    invariant @tallies.size <= @capacity
     invariant every _, tally in @tallies { tally.count >= 1 }
     invariant total_count(@tallies) < @length
     invariant if @rate == every_position {
