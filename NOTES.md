@@ -15,3 +15,9 @@
 5. An estimate is close to the real entropy, even if the stream is nearly uniform or nearly
    constant.
 6. Adding a key always finishes, whatever random number I pass.
+
+## Other rules
+- The same keys and random numbers always give the same readings.
+- Random numbers that are small or repeat still give a fair sample. They only have to be
+  unpredictable if someone might choose keys to mislead the meter.
+- If a tiny meter is left with no sample, it reads the keys that it didn't count as all different.

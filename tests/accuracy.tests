@@ -9,7 +9,7 @@ const capacity = 256
 const runs = 16
 
 // Each shape has the most bits that its root-mean-square error may be. The README's typical error
-// is at most 3 / sqrt(capacity), which is 0.19, and a stream with little variety has to do better.
+// is about 3 / sqrt(capacity), which is 0.19, and a stream with little variety has to do better.
 table Shape         | tolerance: F64 {
   one_key_too_many  | 0.02
   uniform           | 0.19
