@@ -37,6 +37,9 @@ pub type Meter<K: Key + Copy + Owned> {
   claim every _, tally in @tallies { tally.count >= 1 }
   claim total_count(@tallies) <= @length
 
+  // Making room never leaves the meter with nothing to estimate from.
+  claim if @length == 0 { @rate == every_position } else { @tallies.size >= 1 }
+
 // Memory is only taken as keys arrive, so a generous capacity costs nothing until it's needed.
 pub fn Meter.new(capacity: Capacity) -> Meter<K> {
   claim result.capacity == capacity and result.length == 0 and result.is_exact()
@@ -73,8 +76,11 @@ pub fn Meter.add(edit self, key: K, random_number: u64) {
   // position keeps the sample fair even if the caller's numbers are small or repeat.
   var rng = random.stream(random_number, @length)
   ticket = sampling.draw_ticket(edit rng)
-  while ticket < @rate {
+  if ticket >= @rate { return }
+
+  while @tallies.size == @capacity {
     decreases @rate
+    invariant @tallies.size <= @capacity and (ticket < @rate or @tallies.size < @capacity)
     invariant every _, tally in @tallies { tally.count >= 1 }
     invariant total_count(@tallies) < @length
     invariant if @rate == every_position {
@@ -83,14 +89,15 @@ pub fn Meter.add(edit self, key: K, random_number: u64) {
       not ((old self).is_exact() and fits)
     }
 
-    if @tallies.size < @capacity {
-      @tallies[key] = Tally { count: 1, rate: @rate }
-      return
-    }
-
     @rate = sampling.lowered(@rate)
     thin_all(edit @tallies, @rate, @length, edit rng)
+
+    // One step can unpick both this position and all of a tiny meter's sample. The key is then kept
+    // anyway, since a dominant key by itself says nothing about the others.
+    if ticket >= @rate and @tallies.size >= min(@capacity, 2) { return }
   }
+
+  @tallies[key] = Tally { count: 1, rate: @rate }
 }
 
 // Whether every key's count is still exact, which it is until the distinct keys no longer fit.

@@ -72,6 +72,16 @@ test "a key that's no longer dominant gives up its place" {
   expect not meter_of(keys, 2).tallies.has(0)
 }
 
+test "making room never leaves a dominant key with no sample of the others" {
+  // With no sample, the two rarer keys would be taken to be 800 different ones.
+  keys = List.filled_by(2000, at => [0, 0, 1, 0, 1, 0, 2, 0, 1, 0][at % 10])
+  for seed in 0..100 {
+    meter = meter_of(keys, 2, seed)
+    expect meter.tallies.has(0) and meter.tallies.size == 2
+    expect meter.reading() is some(reading) and reading.bits.is_near(plain.entropy_of(keys), 2.0)
+  }
+}
+
 data Route { host: Text, port_number: u16 }
 
 test "a key can be borrowed text or a record" {
