@@ -1,6 +1,11 @@
 # Notes
 
 ## Open questions
+- The spec doesn't say how close an estimate has to be, or name a smallest capacity, and a sample of
+  a few keys can't be close on every stream. Rule 5 takes close to mean within a bit, which needs a
+  capacity of 64. Should `Meter.new` refuse less? It doesn't, since a smaller meter keeps the spec's
+  rules and suits a stream with few keys. But its estimates carry no warning, and at capacity 1 a
+  dominant key makes them far too high.
 - The spec doesn't say what an empty stream reads. It has no reading, since zero would look like a
   total loss of variety to a caller who watches for one.
 - The spec doesn't say when a key is dominant. It's taken to be one that's known to make up more
@@ -13,7 +18,8 @@
 3. No reading is negative, or more than a stream of that length could have.
 4. No more keys are kept than I allowed, however long the stream is.
 5. An estimate is close to the real entropy, even if the stream is nearly uniform or nearly
-   constant.
+   constant. Its typical error is at most about log2(length) / (2 * sqrt(capacity)) bits. With a
+   capacity of 64 or more, it's under one bit on streams of up to a million keys.
 6. Adding a key always finishes, whatever random number I pass.
 
 ## Other rules

@@ -26,7 +26,7 @@ fn main() {
 
 | Call | What it does |
 |-|-|
-| `Meter<K>.new(capacity)` | Makes a meter that keeps at most `capacity` keys, which has to be 1 or more. A key can be a number, a text, a tuple, a record or any other owned value that a Map takes as a key. |
+| `Meter<K>.new(capacity)` | Makes a meter that keeps at most `capacity` keys, which has to be 1 or more, and 64 or more for close estimates. A key can be a number, a text, a tuple, a record or any other owned value that a Map takes as a key. |
 | `add(key, random_number)` | Adds the stream's next key, with a fresh random `u64`. |
 | `reading()` | Returns `bits`, `equivalent_keys` (2 to the power of `bits`), `is_exact` and `length`, or none if the stream is empty. |
 | `is_exact()` | Says whether all the distinct keys so far have fit. |
@@ -41,18 +41,24 @@ positions, at a rate that falls whenever it needs room, and counts how often eac
 recurs. A key that's known to be over half of the stream keeps its count, and is corrected
 separately, so it doesn't drown out the few others.
 
-An estimate's typical error is about `3 / sqrt(capacity)` bits on a stream with a long tail of rare
-keys, and less on the other shapes that were tried. These are root-mean-square errors, in bits, over
-100 runs of a million keys. They're measurements, and an unlucky run can be several times as far
-out.
+## Choosing a capacity
+**Use a capacity of at least 64 if the keys might not fit.** On streams of up to a million keys, an
+estimate is then typically within one bit. A smaller meter still counts exactly while it can, but
+its estimates can be several bits out. At capacity 1, a dominant key leaves no room for a sample, so
+all the other keys are taken to differ: two keys drawn 60:40 can read 7 bits for a real 0.97.
 
-| Stream | Entropy | Capacity 256 | 1,024 | 4,096 |
-|-|-:|-:|-:|-:|
-| Long tail (Zipf) | 13.38 | 0.22 | 0.09 | 0.03 |
-| Uniform over 250,000 keys | 17.74 | 0.09 | 0.04 | 0.02 |
-| 99% one key | 0.207 | 0.0008 | 0.0003 | 0.0001 |
+At any capacity, the typical error is at most about `log2(length) / (2 * sqrt(capacity))` bits, and
+on most streams it's much less. These are root-mean-square errors, in bits, over 200 runs of a
+million keys. They're measurements, and an unlucky run can be several times as far out.
 
-Adding an Int takes 5 to 20 ns at those capacities. An `add` that has to make room visits every key
+| Stream | Entropy | Capacity 16 | 64 | 256 | 1,024 | 4,096 |
+|-|-:|-:|-:|-:|-:|-:|
+| Half common keys, and half that never recur (the hardest known) | 12 to 16 | 1.5 | 0.65 | 0.32 | 0.13 | 0.05 |
+| Long tail (Zipf) | 13.3 | 1.4 | 0.52 | 0.23 | 0.09 | 0.03 |
+| Uniform over 250,000 keys | 17.7 | 0.40 | 0.18 | 0.09 | 0.05 | 0.02 |
+| 99% one key | 0.21 | 0.003 | 0.0014 | 0.0007 | 0.0003 | 0.0001 |
+
+Adding an Int takes 5 to 20 ns at capacities of 256 to 4,096. An `add` that has to make room visits every key
 that's kept, as a `reading` does. Keys are kept whole, so long ones take more memory, and a `Str` is
 copied to a Text for the call.
 
@@ -68,5 +74,5 @@ length. A value outside is moved to the limit, and one that isn't a number would
 that only rounding ever needs that correction.
 
 **Only tested:** that an exact reading is the textbook entropy, apart from rounding; that estimates
-are close and lean neither way, on ten shapes of stream and on runs of 20 million keys; that a
+are close and lean neither way, on thirteen shapes of stream and on runs of 20 million keys; that a
 dominant key keeps its count; and other types of key.

@@ -9,7 +9,7 @@ import random { Rng }
 import ./src/entropy
 import ./src/sampling { Rate, Tally, every_position }
 
-// The most keys that a meter keeps at once.
+// The most keys that a meter keeps at once. Below 64, an estimate can be several bits out.
 pub type Capacity = Int where it >= 1
 
 // The variety of a stream so far.

@@ -1,29 +1,33 @@
 // Compares estimates with the real entropy, on streams of many shapes that overflow the meter.
 
 import random { Rng }
-import variety { Meter }
+import variety { Capacity, Meter }
 import ./plain
 
 const length = 20_000
-const capacity = 256
-const runs = 16
 
-// Each shape has the most bits that its root-mean-square error may be. The README's typical error
-// is about 3 / sqrt(capacity), which is 0.19, and a stream with little variety has to do better.
-table Shape         | tolerance: F64 {
-  one_key_too_many  | 0.02
-  uniform           | 0.19
-  cyclic            | 0.19
-  sorted_runs       | 0.19
-  long_tail         | 0.19
-  half_one_key      | 0.19
-  two_common_keys   | 0.01
-  nearly_constant   | 0.005
-  collapses_to_one  | 0.01
-  recovers_from_one | 0.19
+// The smallest capacity at which the README says that an estimate is close.
+const smallest_close = 64
+
+// Each shape has the most bits that its root-mean-square error may be, at a capacity of 256 and at
+// the smallest close one. A stream with little variety has to do much better than the others.
+table Shape         | tolerance: F64 | smallest_tolerance: F64 {
+  one_key_too_many  | 0.02           | 0.04
+  uniform           | 0.19           | 0.3
+  cyclic            | 0.19           | 0.3
+  sorted_runs       | 0.19           | 0.3
+  long_tail         | 0.19           | 0.6
+  half_one_key      | 0.19           | 0.3
+  two_common_keys   | 0.01           | 0.04
+  nearly_constant   | 0.005          | 0.015
+  collapses_to_one  | 0.01           | 0.03
+  recovers_from_one | 0.19           | 0.3
+  sixty_forty       | 0.005          | 0.02
+  late_dominant_key | 0.05           | 0.12
+  half_strays       | 0.27           | 0.75
 }
 
-fn key_at(shape: Shape, at: Int, edit rng: Rng) -> Int {
+fn key_at(shape: Shape, at: Int, capacity: Capacity, edit rng: Rng) -> Int {
   match shape {
     :one_key_too_many => rng.below(capacity + 1)
     :uniform => rng.below(4000)
@@ -35,14 +39,25 @@ fn key_at(shape: Shape, at: Int, edit rng: Rng) -> Int {
     :nearly_constant => if rng.chance(0.95) { -1 } else { rng.below(500) }
     :collapses_to_one => if at < 1000 { at } else { -1 }
     :recovers_from_one => if at < length / 3 { -1 } else { rng.below(4000) }
+    :sixty_forty => if rng.chance(0.6) { -1 } else { rng.below(capacity) }
+    :late_dominant_key => if at < length * 45 / 100 { rng.below(2 * capacity) } else { -1 }
+
+    // This is the hardest shape that's known. Common keys take up half of the meter, and the rest
+    // has to show how much of the stream never recurs.
+    :half_strays => if rng.chance(0.5) { -1 - rng.below(capacity / 2 + 1) } else { at }
   }
 }
 
 // Returns how far each run's estimate is above the real entropy. A run and a position are passed to
 // random_number.
-fn errors(shape: Shape, random_number: fn(Int, Int) -> u64) -> List<F64> {
+fn errors(
+  shape: Shape,
+  capacity: Capacity,
+  random_number: fn(Int, Int) -> u64,
+  runs: Size = 16,
+) -> List<F64> {
   var rng = random.new(Int(shape))
-  keys = List.filled_by(length, at => key_at(shape, at, edit rng))
+  keys = List.filled_by(length, at => key_at(shape, at, capacity, edit rng))
   real = plain.entropy_of(keys)
   List.filled_by(runs, run => {
     var meter = Meter<Int>.new(capacity)
@@ -59,16 +74,27 @@ fn root_mean_square(values: [F64]) -> F64 { mean(values.map(value => value * val
 
 test "estimates are close to the real entropy, and lean neither way" {
   shape = each(Shape.all)
+  (capacity, tolerance) = each((256, shape.tolerance), (smallest_close, shape.smallest_tolerance))
   var rng = random.new(2027)
-  found = errors(shape, (_, _) => rng.next())
-  expect root_mean_square(found) <= shape.tolerance
+  found = errors(shape, capacity, (_, _) => rng.next())
+  expect root_mean_square(found) <= tolerance
 
   // Errors that all had one sign would have a mean near their root mean square.
-  expect mean(found).abs() <= 3.0 * root_mean_square(found) / F64(runs).sqrt()
+  expect mean(found).abs() <= 3.0 * root_mean_square(found) / F64(found.size).sqrt()
+}
+
+test "even a tiny meter's error is within the README's limit for its capacity" {
+  shape = each(Shape.all)
+  capacity = each(1, 2, 4, 16)
+  var rng = random.new(2027)
+
+  // A tiny meter is either nearly right or far out, so it takes more runs to measure its error.
+  found = errors(shape, capacity, (_, _) => rng.next(), runs: 64)
+  expect root_mean_square(found) <= F64(length).log2() / (2.0 * F64(capacity).sqrt())
 }
 
 test "random numbers that repeat or count up still give a fair sample" {
   shape = each(Shape.cyclic, :long_tail)
   step = each(0, 1)
-  expect root_mean_square(errors(shape, (run, at) => u64(run + at * step))) <= shape.tolerance
+  expect root_mean_square(errors(shape, 256, (run, at) => u64(run + at * step))) <= shape.tolerance
 }
