@@ -63,7 +63,7 @@ that's kept, as a `reading` does. Keys are kept whole, so long ones take more me
 copied to a Text for the call.
 
 ## What's proved
-For every stream and any random numbers, with Int as the type of key:
+For every stream and any random numbers, with Int or Text as the type of key:
 - A meter is labeled exact for just as long as the distinct keys fit. Until then it gives each key's
   true count, and after that it gives none.
 - It never holds more keys than its capacity, and `add` always finishes.

@@ -1,26 +1,30 @@
 // Laws about whole streams. This file is only here for its proofs, and users can't import it.
 
-import ./variety { Capacity, Meter }
+import ./variety { Capacity, Meter, Reading }
 
 // Adds a stream to a new meter, with any random numbers at all.
-pub fn meter_of(keys: [Int], random_numbers: [u64], capacity: Capacity) -> Meter<Int> {
+fn meter_of<K: Key + Copy + Owned>(
+  keys: [K],
+  random_numbers: [u64],
+  capacity: Capacity,
+) -> Meter<K> {
   require random_numbers.size == keys.size
 
   claim result.length == keys.size
 
   // A meter is exact for just as long as the distinct keys fit, and never gives a wrong count.
   claim result.is_exact() == (distinct_count(keys) <= capacity)
-  claim every key: Int {
+  claim every key: K {
     result.exact_count(key)
       == if result.is_exact() { some(keys.count(other => other == key)) } else { none }
   }
 
-  var meter = Meter<Int>.new(capacity)
+  var meter = Meter<K>.new(capacity)
   for at, key in keys {
     invariant meter.is_exact() == (distinct_count(keys[..at]) <= capacity)
     invariant if meter.is_exact() { meter.kept() == distinct_count(keys[..at]) }
     invariant if meter.is_exact() {
-      every other: Int {
+      every other: K {
         meter.counted(other) == keys[..at].count(each => each == other)
       }
     }
@@ -31,17 +35,38 @@ pub fn meter_of(keys: [Int], random_numbers: [u64], capacity: Capacity) -> Meter
   meter
 }
 
-pub proof fn one_repeated_key_reads_zero(keys: [Int], random_numbers: [u64], capacity: Capacity) {
-  require random_numbers.size == keys.size, keys.size >= 1, every key in keys { key == keys[0] }
+fn reading_of<K: Key + Copy + Owned>(
+  keys: [K],
+  random_numbers: [u64],
+  capacity: Capacity,
+) -> Reading? {
+  require random_numbers.size == keys.size
 
-  claim if meter_of(keys, random_numbers, capacity) returns meter {
-    if meter.reading() returns found {
-      meter.exact_count(keys[0]) == keys.size and found is some(reading) and reading.bits == 0.0
-    }
+  claim (result is none) == keys.is_empty()
+
+  // A stream of one repeated key reads zero.
+  claim if result is some(reading) and every key in keys { key == keys[0] } {
+    reading.is_exact and reading.bits == 0.0
   }
+
+  meter = meter_of(keys, random_numbers, capacity)
+  prove if keys.size >= 1 and every key in keys { key == keys[0] } {
+    meter.exact_count(keys[0]) == keys.size
+  }
+
+  meter.reading()
 }
 
-spec fn distinct_count(keys: [Int]) -> Int {
+// A generic function is only proved for the types that it's called with, so these name them.
+pub fn reading_of_ints(keys: [Int], random_numbers: [u64], capacity: Capacity) -> Reading? {
+  reading_of(keys, random_numbers, capacity)
+}
+
+pub fn reading_of_texts(keys: [Text], random_numbers: [u64], capacity: Capacity) -> Reading? {
+  reading_of(keys, random_numbers, capacity)
+}
+
+spec fn distinct_count<K: Exact>(keys: [K]) -> Int {
   claim if keys.size >= 1 and every key in keys { key == keys[0] } { result == 1 }
 
   last = keys.last() else return 0

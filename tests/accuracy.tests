@@ -48,19 +48,22 @@ fn key_at(shape: Shape, at: Int, capacity: Capacity, edit rng: Rng) -> Int {
   }
 }
 
+fn keys_of(shape: Shape, capacity: Capacity) -> List<Int> {
+  var rng = random.new(Int(shape))
+  List.filled_by(length, at => key_at(shape, at, capacity, edit rng))
+}
+
 // Returns how far each run's estimate is above the real entropy. A run and a position are passed to
 // random_number.
-fn errors(
-  shape: Shape,
+fn errors<K: Key + Ordered + Copy + Owned>(
+  keys: [K],
   capacity: Capacity,
   random_number: fn(Int, Int) -> u64,
   runs: Size = 16,
 ) -> List<F64> {
-  var rng = random.new(Int(shape))
-  keys = List.filled_by(length, at => key_at(shape, at, capacity, edit rng))
   real = plain.entropy_of(keys)
   List.filled_by(runs, run => {
-    var meter = Meter<Int>.new(capacity)
+    var meter = Meter<K>.new(capacity)
     for at, key in keys { meter.add(key, random_number(run, at)) }
     reading = meter.reading() else panic("keys were added")
     expect not reading.is_exact
@@ -76,11 +79,18 @@ test "estimates are close to the real entropy, and lean neither way" {
   shape = each(Shape.all)
   (capacity, tolerance) = each((256, shape.tolerance), (smallest_close, shape.smallest_tolerance))
   var rng = random.new(2027)
-  found = errors(shape, capacity, (_, _) => rng.next())
+  found = errors(keys_of(shape, capacity), capacity, (_, _) => rng.next())
   expect root_mean_square(found) <= tolerance
 
   // Errors that all had one sign would have a mean near their root mean square.
   expect mean(found).abs() <= 3.0 * root_mean_square(found) / F64(found.size).sqrt()
+}
+
+test "a meter of texts that has overflowed is as close to the real entropy" {
+  shape = each(Shape.all)
+  keys = keys_of(shape, 256).map(key => "https://shop.example/search?q=café+{key}&page=1")
+  var rng = random.new(2027)
+  expect root_mean_square(errors(keys, 256, (_, _) => rng.next())) <= shape.tolerance
 }
 
 test "even a tiny meter's error is within the README's limit for its capacity" {
@@ -89,12 +99,13 @@ test "even a tiny meter's error is within the README's limit for its capacity" {
   var rng = random.new(2027)
 
   // A tiny meter is either nearly right or far out, so it takes more runs to measure its error.
-  found = errors(shape, capacity, (_, _) => rng.next(), runs: 64)
+  found = errors(keys_of(shape, capacity), capacity, (_, _) => rng.next(), runs: 64)
   expect root_mean_square(found) <= F64(length).log2() / (2.0 * F64(capacity).sqrt())
 }
 
 test "random numbers that repeat or count up still give a fair sample" {
   shape = each(Shape.cyclic, :long_tail)
   step = each(0, 1)
-  expect root_mean_square(errors(shape, 256, (run, at) => u64(run + at * step))) <= shape.tolerance
+  found = errors(keys_of(shape, 256), 256, (run, at) => u64(run + at * step))
+  expect root_mean_square(found) <= shape.tolerance
 }
