@@ -82,6 +82,20 @@ test "making room never leaves a dominant key with no sample of the others" {
   }
 }
 
+test "a key's own random number decides whether it's sampled, by any of its bytes" {
+  meter = meter_of(List.filled_by(256, at => at), 64)
+  shift = 8 * each(0..8)
+  var picked = 0
+  for byte in 0..256 {
+    var trial = copy meter
+    trial.add(-1, u64(byte) << shift)
+    if trial.tallies.has(-1) { picked += 1 }
+  }
+
+  // About a quarter should be picked, and this allows four standard deviations.
+  expect F64(picked).is_near(256.0 * F64(meter.rate) / F64(every_position), 28.0)
+}
+
 data Route { host: Text, port_number: u16 }
 
 test "a key can be borrowed text or a record" {

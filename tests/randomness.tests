@@ -1,0 +1,61 @@
+// Checks what a reading depends on: all of each random number, and nothing but those and the keys.
+
+import random
+import variety { Meter }
+
+const long_tail = long_tail_of(2000)
+
+fn long_tail_of(length: Size) -> List<Int> {
+  var rng = random.new(1)
+  List.filled_by(length, _ => (rng.float() * 7.0).exp().to_int_clamped())
+}
+
+// Reads the long tail with a meter that it overflows. A position is passed to random_number.
+fn estimate(random_number: fn(Int) -> u64) -> F64 {
+  var meter = Meter<Int>.new(32)
+  for at, key in long_tail { meter.add(key, random_number(at)) }
+  reading = meter.reading() else panic("keys were added")
+  expect not reading.is_exact
+  reading.bits
+}
+
+// If some numbers gave the same sample, someone who chooses keys would have fewer to guess.
+test "every bit of a random number changes the sample" {
+  base = each(u64(0), u64.max_value(), 0x9e37_79b9_7f4a_7c15)
+  numbers = [base] + List.filled_by(64, bit => base ^ (u64(1) << bit))
+  expect Set.of(numbers.map(number => estimate(_ => number).bits())).size == numbers.size
+}
+
+// With so few keys and so little room, generated streams both repeat and overflow.
+type FewKeys = Int where 0 <= it < 8
+type Small = Int where 1 <= it <= 8
+data Step { key: FewKeys, random_number: u64, is_read: Bool }
+
+test "the same keys and numbers read the same, whether or not they're read on the way" (
+  steps: [Step],
+  capacity: Small,
+) {
+  var watched = Meter<Int>.new(capacity)
+  for at, step in steps {
+    watched.add(step.key, step.random_number)
+    if not step.is_read and at < steps.size - 1 { continue }
+
+    var unread = Meter<Int>.new(capacity)
+    for earlier in steps[..at + 1] { unread.add(earlier.key, earlier.random_number) }
+    expect watched.reading() == unread.reading()
+    expect watched.exact_count(step.key) == unread.exact_count(step.key)
+  }
+}
+
+test "a long stream reads the same however its keys are spelled, and however often it's read" {
+  capacity = each(2, 32)
+  var unread = Meter<Int>.new(capacity), watched = Meter<Text>.new(capacity), rng = random.new(1)
+  for key in long_tail {
+    random_number = rng.next()
+    unread.add(key, random_number)
+    watched.add("key {key}", random_number)
+    expect watched.reading()?.is_exact == unread.is_exact()
+  }
+
+  expect not watched.is_exact() and watched.reading() == unread.reading()
+}
