@@ -96,6 +96,18 @@ test "a key's own random number decides whether it's sampled, by any of its byte
   expect F64(picked).is_near(256.0 * F64(meter.rate) / F64(every_position), 28.0)
 }
 
+test "early and late positions are as likely to be in the sample" {
+  keys = List.filled_by(64, at => at)
+  var kept_by_quarter = [0; 4]
+  for seed in 0..10_000 {
+    for key, _ in meter_of(keys, 4, seed).tallies { kept_by_quarter[key / 16] += 1 }
+  }
+
+  // Each count has to be within four of its standard deviations.
+  mean = F64(kept_by_quarter.sum()) / 4.0
+  for kept in kept_by_quarter { expect F64(kept).is_near(mean, 4.0 * mean.sqrt()) }
+}
+
 data Route { host: Text, port_number: u16 }
 
 test "a key can be borrowed text or a record" {

@@ -14,7 +14,8 @@ test "a gain keeps its digits at a huge count" {
 
 test "uncounted positions gain what the sampled ones do" {
   // Of 16 positions, a count of 1 has a surprise and a gain of 4. For 2, those are 6 and 2.
-  tallies = [1, 2].map(count => Tally { count, rate: every_position / 4 })
+  rate = each(1, every_position / 4, every_position - 1)
+  tallies = [1, 2].map(count => Tally { count, rate })
   expect estimate(tallies, 16).is_near((4.0 + 6.0 + 13.0 * 3.0) / 16.0, 1e-12)
 }
 
@@ -27,6 +28,13 @@ test "a dominant key gets back its share of the uncounted positions" {
     Tally { count: 2, rate: every_position / 4 },
   ]
   expected = 24.0 * F64(32.0 / 24.0).log2() + 2.0 * 4.0 + 6.0 * 3.0
+  expect estimate(tallies, 32).is_near(expected / 32.0, 1e-12)
+}
+
+test "keys that were picked at the same rate share the uncounted positions equally" {
+  rate = each(1, every_position / 4, every_position - 1)
+  tallies = [20, 2].map(count => Tally { count, rate })
+  expected = 25.0 * F64(32.0 / 25.0).log2() + 2.0 * 4.0 + 5.0 * 3.0
   expect estimate(tallies, 32).is_near(expected / 32.0, 1e-12)
 }
 
