@@ -66,12 +66,16 @@ copied to a Text for the call.
 For every stream and any random numbers, with Int or Text as the type of key:
 - A meter is labeled exact for just as long as the distinct keys fit. Until then it gives each key's
   true count, and after that it gives none.
-- It never holds more keys than its capacity, and `add` always finishes.
-- A stream of one repeated key reads zero bits, and only an empty stream has no reading.
+- It never holds more keys than its capacity.
+- A stream of one repeated key always reads exactly zero bits and one equivalent key.
+- `add` and `reading` always finish, and only an empty stream has no reading. No step of a reading
+  gives NaN, and nothing panics unless the first check below fails.
 
-**Checked on every reading:** `bits` is from 0 to log2(length), and `equivalent_keys` is from 1 to
-length. A value outside is moved to the limit, and one that isn't a number would panic. Tests show
-that only rounding ever needs that correction.
+**Checked on every reading,** since the prover can't follow logarithms:
+- That each logarithm and power from Stet's standard library is in its range, or else it panics. The
+  arguments are proved to be valid, so only a fault in that library could cause this.
+- That `bits` is from 0 to log2(length), and `equivalent_keys` is from 1 to length. A value outside
+  is moved to the limit. Tests show that only rounding ever needs that correction.
 
 **Only tested:** that an exact reading is the textbook entropy, apart from rounding; that estimates
 are close and lean neither way, on thirteen shapes of stream and on runs of 20 million keys; that a

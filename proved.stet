@@ -1,5 +1,6 @@
 // Laws about whole streams. This file is only here for its proofs, and users can't import it.
 
+import ./src/logarithms
 import ./variety { Capacity, Meter, Reading }
 
 // Adds a stream to a new meter, with any random numbers at all.
@@ -42,28 +43,38 @@ fn reading_of<K: Key + Copy + Owned>(
 ) -> Reading? {
   require random_numbers.size == keys.size
 
+  // Any stream can be added and read, so long as std's logarithms and powers are in their ranges.
+  claim terminates
+  claim never panics except [logarithms.in_range]
   claim (result is none) == keys.is_empty()
 
-  // A stream of one repeated key reads zero.
-  claim if result is some(reading) and every key in keys { key == keys[0] } {
-    reading.is_exact and reading.bits == 0.0
-  }
+  meter_of(keys, random_numbers, capacity).reading()
+}
 
-  meter = meter_of(keys, random_numbers, capacity)
-  prove if keys.size >= 1 and every key in keys { key == keys[0] } {
-    meter.exact_count(keys[0]) == keys.size
-  }
+fn reading_of_repeats<K: Key + Copy + Owned>(
+  key: K,
+  random_numbers: [u64],
+  capacity: Capacity,
+) -> Reading? {
+  require random_numbers.size >= 1
 
+  // A stream of one repeated key always has a reading, which is exactly zero bits and one key.
+  claim terminates
+  claim never panics
+  claim result
+    == Reading { bits: 0.0, equivalent_keys: 1.0, is_exact: true, length: random_numbers.size }
+
+  meter = meter_of(List.filled(random_numbers.size, key), random_numbers, capacity)
+  prove meter.exact_count(key) == random_numbers.size
   meter.reading()
 }
 
-// A generic function is only proved for the types that it's called with, so these name them.
-pub fn reading_of_ints(keys: [Int], random_numbers: [u64], capacity: Capacity) -> Reading? {
-  reading_of(keys, random_numbers, capacity)
-}
-
-pub fn reading_of_texts(keys: [Text], random_numbers: [u64], capacity: Capacity) -> Reading? {
-  reading_of(keys, random_numbers, capacity)
+// A generic function is only proved for the types that it's called with, so this names them.
+pub fn key_types(ints: [Int], texts: [Text], random_numbers: [u64], capacity: Capacity) {
+  _ = reading_of(ints, random_numbers, capacity)
+  _ = reading_of(texts, random_numbers, capacity)
+  _ = reading_of_repeats(ints[0], random_numbers, capacity)
+  _ = reading_of_repeats(texts[0], random_numbers, capacity)
 }
 
 spec fn distinct_count<K: Exact>(keys: [K]) -> Int {

@@ -7,6 +7,7 @@ must only panic explicitly
 
 import random { Rng }
 import ./src/entropy
+import ./src/logarithms
 import ./src/sampling { Rate, Tally, every_position }
 
 // The most keys that a meter keeps at once. Below 64, an estimate can be several bits out.
@@ -113,16 +114,20 @@ pub fn Meter.exact_count(self, key: K) -> Int? {
 // Returns the variety of all the keys so far, or none if there haven't been any. It takes time in
 // proportion to the number of keys that are kept.
 pub fn Meter.reading(self) -> Reading? {
+  claim terminates
+  claim never panics except [logarithms.in_range]
   claim (result is none) == (@length == 0)
   claim if result is some(reading) {
     reading.length == @length
       and reading.is_exact == @is_exact()
-      and 0.0 <= reading.bits <= F64(@length).log2()
+      and (reading.bits == 0.0 or 0.0 < reading.bits <= F64(@length).log2())
       and 1.0 <= reading.equivalent_keys <= F64(@length)
   }
 
   claim every key: K {
-    if result is some(reading) and @counted(key) == @length { reading.bits == 0.0 }
+    if result is some(reading) and @counted(key) == @length {
+      reading.bits == 0.0 and reading.equivalent_keys == 1.0
+    }
   }
 
   if @length == 0 { return none }

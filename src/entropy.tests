@@ -9,7 +9,7 @@ test "a key's gains add up to its surprise" {
 }
 
 test "a gain keeps its digits at a huge count" {
-  expect gain(1e18, 8e18).is_near(3.0 - 1.0 / ln_2, 1e-12)
+  expect gain(1e18, 8e18).is_near(3.0 - 1.0 / F64(2).ln(), 1e-12)
 }
 
 test "uncounted positions gain what the sampled ones do" {
@@ -40,7 +40,7 @@ test "keys that were picked at the same rate share the uncounted positions equal
 
 test "one stray key in a huge stream keeps its digits" {
   tallies = [(1 << 60) - 1, 1].map(count => Tally { count, rate: every_position })
-  expect (estimate(tallies, 1 << 60) * F64(1 << 60)).is_near(60.0 + 1.0 / ln_2, 1e-9)
+  expect (estimate(tallies, 1 << 60) * F64(1 << 60)).is_near(60.0 + 1.0 / F64(2).ln(), 1e-9)
 }
 
 // Any five of these add up to an Int.
