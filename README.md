@@ -67,6 +67,7 @@ For every stream and any random numbers, with Int or Text as the type of key:
 - A meter is labeled exact for just as long as the distinct keys fit. Until then it gives each key's
   true count, and after that it gives none.
 - It never holds more keys than its capacity.
+- A key that's known to be over half of the stream loses none of its count when the meter makes room.
 - A stream of one repeated key always reads exactly zero bits and one equivalent key.
 - `add` and `reading` always finish, and only an empty stream has no reading. No step of a reading
   gives NaN, and nothing panics unless the first check below fails.
@@ -78,5 +79,4 @@ For every stream and any random numbers, with Int or Text as the type of key:
   is moved to the limit. Tests show that only rounding ever needs that correction.
 
 **Only tested:** that an exact reading is the textbook entropy, apart from rounding; that estimates
-are close and lean neither way, on thirteen shapes of stream and on runs of 20 million keys; that a
-dominant key keeps its count; and other types of key.
+are close and lean neither way, on thirteen shapes of stream and on runs of 20 million keys; and other types of key.

@@ -67,6 +67,13 @@ pub fn Meter.add(edit self, key: K, random_number: u64) {
     }
   }
 
+  // A key that's known to be over half of the stream loses none of its count.
+  claim every other: K {
+    if 2 * (old self).counted(other) > @length {
+      @counted(other) == (old self).counted(other) + Int(other == key)
+    }
+  }
+
   @length += 1
   if edit @tallies.get(key) is some(tally) {
     tally.count += 1
@@ -84,6 +91,8 @@ pub fn Meter.add(edit self, key: K, random_number: u64) {
     invariant @tallies.size <= @capacity and (ticket < @rate or @tallies.size < @capacity)
     invariant every _, tally in @tallies { tally.count >= 1 }
     invariant total_count(@tallies) < @length
+    invariant not @tallies.has(key)
+    invariant keeps_dominant(old @tallies, @tallies, @length)
     invariant if @rate == every_position {
       (old self).is_exact() and identical(@tallies, old @tallies)
     } else {
@@ -151,6 +160,12 @@ spec fn total_count<K: Key>(tallies: Map<K, Tally>) -> Int {
   tallies.values().sum(tally => tally.count)
 }
 
+spec fn keeps_dominant<K: Key>(before: Map<K, Tally>, after: Map<K, Tally>, length: Int) -> Bool {
+  every key, tally in before {
+    if 2 * tally.count > length { after.get(key) is some(kept) and kept.count == tally.count }
+  }
+}
+
 // Thins the tallies to a lower rate, and forgets the keys that have no picked position left.
 fn thin_all<K: Key + Copy + Owned>(
   edit tallies: Map<K, Tally>,
@@ -158,17 +173,23 @@ fn thin_all<K: Key + Copy + Owned>(
   length: Int,
   edit rng: Rng,
 ) {
-  proved require every _, tally in tallies { tally.count >= 1 }
+  proved require length >= 0 and every _, tally in tallies { tally.count >= 1 }
 
   claim tallies.size <= old tallies.size
   claim every _, tally in tallies { tally.count >= 1 }
   claim total_count(tallies) <= total_count(old tallies)
+  claim every key, _ in tallies { (old tallies).has(key) }
+  claim keeps_dominant(old tallies, tallies, length)
 
   // A dominant key is spared. In a nearly constant stream, the few positions that it would lose
   // could be as many as all the other keys have.
   for _, edit tally in tallies {
+    invariant total_count(tallies) <= total_count(old tallies)
+    invariant keeps_dominant(old tallies, tallies, length)
+
     if not tally.is_dominant(length) { tally.thin(rate, edit rng) }
   }
 
+  prove keeps_dominant(old tallies, tallies, length)
   tallies.retain((_, tally) => tally.count > 0)
 }
