@@ -75,6 +75,20 @@ fn mean(values: [F64]) -> F64 { values.sum() / F64(values.size) }
 
 fn root_mean_square(values: [F64]) -> F64 { mean(values.map(value => value * value)).sqrt() }
 
+test "a meter with just enough room reads the real entropy, and one with less isn't exact" {
+  keys = keys_of(each(Shape.all), 256)
+  distinct = Set.of(keys).size
+  var fitting = Meter<Int>.new(distinct), cramped = Meter<Int>.new(distinct - 1)
+  for key in keys {
+    fitting.add(key, 0)
+    cramped.add(key, 0)
+  }
+
+  reading = fitting.reading() else panic("keys were added")
+  expect reading.is_exact and reading.bits.is_near(plain.entropy_of(keys), 1e-10)
+  expect cramped.reading()?.is_exact == false
+}
+
 test "estimates are close to the real entropy, and lean neither way" {
   shape = each(Shape.all)
   (capacity, tolerance) = each((256, shape.tolerance), (smallest_close, shape.smallest_tolerance))
