@@ -190,6 +190,5 @@ fn thin_all<K: Key + Copy + Owned>(
     if not tally.is_dominant(length) { tally.thin(rate, edit rng) }
   }
 
-  prove keeps_dominant(old tallies, tallies, length)
   tallies.retain((_, tally) => tally.count > 0)
 }

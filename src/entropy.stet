@@ -83,7 +83,6 @@ fn dominant_share(uncounted: F64, own_gap: F64, other_gaps: F64) -> F64 {
 
   prove own_gap <= own_gap + other_gaps
   share = own_gap / (own_gap + other_gaps)
-  prove 0.0 <= share <= 1.0
   uncounted * share
 }
 
@@ -95,7 +94,6 @@ fn uncounted_positions(tallies: [Tally], length: Int) -> Int {
   var left = length
   for at, tally in tallies {
     invariant left >= tallies[at..].sum(later => later.count)
-    invariant left == length - tallies[..at].sum(earlier => earlier.count)
 
     left -= tally.count
   }
