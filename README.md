@@ -63,20 +63,32 @@ that's kept, as a `reading` does. Keys are kept whole, so long ones take more me
 copied to a Text for the call.
 
 ## What's proved
-For every stream and any random numbers, with Int or Text as the type of key:
+For every stream that a list can hold, any capacity and any random numbers, with Int or Text as the
+type of key:
 - A meter is labeled exact for just as long as the distinct keys fit. Until then it gives each key's
   true count, and after that it gives none.
-- It never holds more keys than its capacity.
-- A key that's known to be over half of the stream loses none of its count when the meter makes room.
+- It never holds more keys than its capacity, and making room never leaves it empty.
+- Making room takes nothing from the count of a key that's known to be over half of the stream.
 - A stream of one repeated key always reads exactly zero bits and one equivalent key.
-- `add` and `reading` always finish, and only an empty stream has no reading. No step of a reading
+- `add` and `reading` always finish, and only an empty stream has no reading. The formula never
   gives NaN, and nothing panics unless the first check below fails.
 
-**Checked on every reading,** since the prover can't follow logarithms:
+The proofs assume the claims of Stet's own libraries, and that memory doesn't run out. Apart from
+one repeated key, they don't say that a reading is the right number.
+
+**Checked as a reading is made,** since the prover can't follow logarithms:
 - That each logarithm and power from Stet's standard library is in its range, or else it panics. The
   arguments are proved to be valid, so only a fault in that library could cause this.
 - That `bits` is from 0 to log2(length), and `equivalent_keys` is from 1 to length. A value outside
   is moved to the limit. Tests show that only rounding ever needs that correction.
 
-**Only tested:** that an exact reading is the textbook entropy, apart from rounding; that estimates
-are close and lean neither way, on thirteen shapes of stream and on runs of 20 million keys; and other types of key.
+**Only tested:**
+- That an exact reading is the textbook entropy, apart from rounding.
+- That estimates are as close as this page says. That's tried on thirteen shapes of stream at
+  capacities from 1 to 256 (with Text keys at 256), on four shapes of a million keys at 64 to 4,096,
+  and on runs of 20 million keys. At 64 and 256, they're also tested to lean neither way.
+- That a meter of capacity 2 keeps a sample beside a dominant key.
+- That every bit of a random number affects the sample.
+- That the same keys and random numbers give the same readings, whether or not others were taken on
+  the way.
+- That a record works as a key. No other type of key is tried.
