@@ -58,16 +58,16 @@ million keys. They're measurements, and an unlucky run can be several times as f
 | Uniform over 250,000 keys | 17.7 | 0.40 | 0.18 | 0.09 | 0.05 | 0.02 |
 | 99% one key | 0.21 | 0.003 | 0.0014 | 0.0007 | 0.0003 | 0.0001 |
 
-Adding an Int takes 5 to 20 ns at capacities of 256 to 4,096. An `add` that has to make room visits every key
-that's kept, as a `reading` does. Keys are kept whole, so long ones take more memory, and a `Str` is
-copied to a Text for the call.
+Adding an Int takes 5 to 20 ns at capacities of 256 to 4,096. An `add` that has to make room visits
+every key that's kept, as a `reading` does. Keys are kept whole, so long ones take more memory, and
+a `Str` is copied to a Text for the call.
 
 ## What's proved
 For every stream that a list can hold, any capacity and any random numbers, with Int or Text as the
 type of key:
 - A meter is labeled exact for just as long as the distinct keys fit. Until then it gives each key's
   true count, and after that it gives none.
-- It never holds more keys than its capacity, and making room never leaves it empty.
+- It never holds more keys than its capacity, and `add` never leaves it empty.
 - Making room takes nothing from the count of a key that's known to be over half of the stream.
 - A stream of one repeated key always reads exactly zero bits and one equivalent key.
 - `add` and `reading` always finish, and only an empty stream has no reading. The formula never
