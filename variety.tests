@@ -72,6 +72,13 @@ test "a key that's no longer dominant gives up its place" {
   expect not meter_of(keys, 2).tallies.has(0)
 }
 
+test "a key that has just stopped being dominant doesn't hide the others" {
+  // The last key takes the common one down to half of the stream. The rest all differ.
+  keys = List.filled_by(1800, at => if at < 1000 and at % 10 != 0 { -1 } else { at })
+  reading = reading_of(keys, 1, seed: each(0..20))
+  expect reading.bits.is_near(plain.entropy_of(keys), 0.1)
+}
+
 test "making room never leaves a dominant key with no sample of the others" {
   // With no sample, the two rarer keys would be taken to be 800 different ones.
   keys = List.filled_by(2000, at => [0, 0, 1, 0, 1, 0, 2, 0, 1, 0][at % 10])
