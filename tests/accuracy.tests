@@ -75,6 +75,11 @@ fn mean(values: [F64]) -> F64 { values.sum() / F64(values.size) }
 
 fn root_mean_square(values: [F64]) -> F64 { mean(values.map(value => value * value)).sqrt() }
 
+// The most that the README says a typical error can be.
+fn error_limit(keys: [Int], capacity: Capacity) -> F64 {
+  F64(keys.size).log2() / (2.0 * F64(capacity).sqrt())
+}
+
 test "a meter with just enough room reads the real entropy, and one with less isn't exact" {
   keys = keys_of(each(Shape.all), 256)
   distinct = Set.of(keys).size
@@ -113,8 +118,29 @@ test "even a tiny meter's error is within the README's limit for its capacity" {
   var rng = random.new(2027)
 
   // A tiny meter is either nearly right or far out, so it takes more runs to measure its error.
-  found = errors(keys_of(shape, capacity), capacity, (_, _) => rng.next(), runs: 64)
-  expect root_mean_square(found) <= F64(length).log2() / (2.0 * F64(capacity).sqrt())
+  keys = keys_of(shape, capacity)
+  found = errors(keys, capacity, (_, _) => rng.next(), runs: 64)
+  expect root_mean_square(found) <= error_limit(keys, capacity)
+}
+
+test "a common key that comes, goes or is replaced doesn't look like a loss of variety" {
+  capacity = each(1, 2, 4, 16)
+  early_share = each(0.0, 0.6, 0.9)
+  (late_key, late_share) = each((-1, 0.0), (-1, 0.3), (-1, 0.9), (-2, 0.9))
+  change_at = each(600, 1000, 1600)
+  other_keys = each(capacity + 1, Int.max_value())
+
+  var rng = random.new(2027)
+  keys = List.filled_by(2000, at => {
+    (common, share) = if at < change_at { (-1, early_share) } else { (late_key, late_share) }
+    if rng.chance(share) { common } else { rng.below(other_keys) }
+  })
+
+  found = errors(keys, capacity, (_, _) => rng.next(), runs: 64)
+  expect root_mean_square(found) <= error_limit(keys, capacity)
+
+  // With errors within that limit and no lean, this is at least four standard deviations away.
+  expect mean(found) >= -error_limit(keys, capacity) / 2.0
 }
 
 test "random numbers that repeat or count up still give a fair sample" {
