@@ -26,6 +26,7 @@
 - The same keys and random numbers always give the same readings.
 - Random numbers that are small or repeat still give a fair sample. They only have to be
   unpredictable if someone might choose keys to mislead the meter.
-- If a meter holds nothing but a dominant key, it reads the keys that it didn't count as all
-  different. At capacity 1, that happens whenever it finds one. A larger meter never gives up the
-  last of its other keys without taking the new one.
+- If a meter holds nothing but a key that it kept for being dominant, it reads the keys that it
+  didn't count as all different, even once that key is no longer dominant. At capacity 1, that
+  happens whenever it finds one. A larger meter never gives up the last of its other keys without
+  taking the new one.

@@ -45,7 +45,8 @@ separately, so it doesn't drown out the few others.
 **Use a capacity of at least 64 if the keys might not fit.** On streams of up to a million keys, an
 estimate is then typically within one bit. A smaller meter still counts exactly while it can, but
 its estimates can be several bits out. At capacity 1, a dominant key leaves no room for a sample, so
-all the other keys are taken to differ: two keys drawn 60:40 can read 7 bits for a real 0.97.
+until it's replaced, all the other keys are taken to differ: two keys drawn 60:40 can read 7 bits
+for a real 0.97.
 
 At any capacity, the typical error is at most about `log2(length) / (2 * sqrt(capacity))` bits, and
 on most streams it's much less. These are root-mean-square errors, in bits, over 200 runs of a
@@ -87,6 +88,8 @@ one repeated key, they don't say that a reading is the right number.
 - That estimates are as close as this page says. That's tried on thirteen shapes of stream at
   capacities from 1 to 256 (with Text keys at 256), on four shapes of a million keys at 64 to 4,096,
   and on runs of 20 million keys. At 64 and 256, they're also tested to lean neither way.
+- That a common key that comes, goes or is replaced doesn't make estimates lean far too low, at
+  capacities from 1 to 16.
 - That a meter of capacity 2 keeps a sample beside a dominant key.
 - That every bit of a random number affects the sample.
 - That the same keys and random numbers give the same readings, whether or not others were taken on

@@ -141,7 +141,7 @@ pub fn Meter.reading(self) -> Reading? {
 
   if @length == 0 { return none }
 
-  bits = entropy.estimate(@tallies.values(), @length)
+  bits = entropy.estimate(@tallies.values(), @length, @rate)
   Reading {
     bits,
     equivalent_keys: entropy.equivalent_keys(bits, @length),

@@ -75,8 +75,14 @@ test "a key that's no longer dominant gives up its place" {
 test "a key that has just stopped being dominant doesn't hide the others" {
   // The last key takes the common one down to half of the stream. The rest all differ.
   keys = List.filled_by(1800, at => if at < 1000 and at % 10 != 0 { -1 } else { at })
-  reading = reading_of(keys, 1, seed: each(0..20))
-  expect reading.bits.is_near(plain.entropy_of(keys), 0.1)
+  meter = meter_of(keys, 1, seed: each(0..20))
+  reading = meter.reading() else panic("keys were added")
+  expect reading.bits >= plain.entropy_of(keys) - 1e-12
+
+  // Any positions that the common key missed are taken to differ too.
+  counted = meter.tallies.get(-1)?.count else panic("the common key is still held")
+  as_counted = List.filled_by(keys.size, at => if at < counted { -1 } else { at })
+  expect reading.bits.is_near(plain.entropy_of(as_counted), 1e-12)
 }
 
 test "making room never leaves a dominant key with no sample of the others" {

@@ -9,10 +9,11 @@
 // follow from an Int being under 1e19, and a list having fewer than 3e14 items.
 
 import ./logarithms { exp2, log2, log2_of_one_plus }
-import ./sampling { Tally }
+import ./sampling { Rate, Tally }
 
-// Returns the entropy in bits. If the tallies count every position, only rounding makes it inexact.
-pub fn estimate(tallies: [Tally], length: Int) -> F64 {
+// Returns the entropy in bits, given the rate that positions are now picked at. If the tallies
+// count every position, only rounding makes it inexact.
+pub fn estimate(tallies: [Tally], length: Int, rate: Rate) -> F64 {
   require length >= 1
   proved require could_be_from(tallies, length)
 
@@ -23,7 +24,7 @@ pub fn estimate(tallies: [Tally], length: Int) -> F64 {
   // A constant stream takes no logarithm, so its reading doesn't rest on their checks.
   if tallies.any(tally => tally.count == length) { return 0.0 }
 
-  rounded_into(total_surprise(tallies, length) / F64(length), 0.0, log2(F64(length)))
+  rounded_into(total_surprise(tallies, length, rate) / F64(length), 0.0, log2(F64(length)))
 }
 
 // Returns how many equally common keys have this entropy.
@@ -52,14 +53,20 @@ spec fn could_be_from(tallies: [Tally], length: Int) -> Bool {
   (every tally in tallies { tally.count >= 1 }) and tallies.sum(tally => tally.count) <= length
 }
 
-fn total_surprise(tallies: [Tally], length: Int) -> F64 {
+fn total_surprise(tallies: [Tally], length: Int, rate: Rate) -> F64 {
   proved require length >= 1 and could_be_from(tallies, length)
 
   claim result.abs() <= 1e57
 
   uncounted = F64(uncounted_positions(tallies, length))
-  dominant = tallies.first_where(tally => tally.is_dominant(length))
-    else return Sample.of(tallies, length).surprise_with(uncounted)
+  dominant = tallies.first_where(tally => tally.is_dominant(length)) else {
+    sample = Sample.of(tallies, length)
+    if tallies.any(tally => tally.rate == rate) { return sample.surprise_with(uncounted) }
+
+    // A key with an older rate was spared while it was dominant. It was kept for being common, and
+    // not by chance, so by itself it's no sample of the others.
+    return sample.surprise_with_strays(uncounted)
+  }
 
   prove dominant.count + uncounted_positions(tallies, length) <= length
   prove 0.0 <= uncounted <= F64(length - dominant.count) <= F64(dominant.count)
@@ -142,9 +149,19 @@ fn Sample.surprise_with(self, uncounted: F64) -> F64 {
 
   claim result.abs() <= 1e56
 
-  // A tiny meter can be left with no sample, and has then seen none of those keys recur.
-  mean_gain = if @gaps > 0.0 { @gains / @gaps } else { gain(1.0, @length) }
+  if @gaps == 0.0 { return @surprise_with_strays(uncounted) }
+
+  mean_gain = @gains / @gaps
   @counted_surprise + uncounted * mean_gain
+}
+
+// A tiny meter can be left with no sample, and has then seen none of the uncounted keys recur.
+fn Sample.surprise_with_strays(self, uncounted: F64) -> F64 {
+  proved require @is_in_range() and uncounted.abs() <= 1e19
+
+  claim result.abs() <= 1e56
+
+  @counted_surprise + uncounted * gain(1.0, @length)
 }
 
 fn surprise(count: F64, length: F64) -> F64 {
