@@ -69,7 +69,8 @@ type of key:
 - A meter is labeled exact for just as long as the distinct keys fit. Until then it gives each key's
   true count, and after that it gives none.
 - It never holds more keys than its capacity, and `add` never leaves it empty.
-- Making room takes nothing from the count of a key that's known to be over half of the stream.
+- It never counts a key more often than it was added, even in a sample. While a key's count is over
+  half of the stream, that count loses nothing and misses nothing.
 - A stream of one repeated key always reads exactly zero bits and one equivalent key.
 - `add` and `reading` always finish, and only an empty stream has no reading. The formula never
   gives NaN, and nothing panics unless the first check below fails.

@@ -20,8 +20,15 @@ fn meter_of<K: Key + Copy + Owned>(
       == if result.is_exact() { some(keys.count(other => other == key)) } else { none }
   }
 
+  // Even a sample never overcounts a key, so one that it finds to be dominant really is.
+  claim every key: K { result.counted(key) <= keys.count(other => other == key) }
+
   var meter = Meter<K>.new(capacity)
   for at, key in keys {
+    invariant every other: K {
+      meter.counted(other) <= keys[..at].count(each => each == other)
+    }
+
     invariant meter.is_exact() == (distinct_count(keys[..at]) <= capacity)
     invariant if meter.is_exact() { meter.kept() == distinct_count(keys[..at]) }
     invariant if meter.is_exact() {

@@ -67,6 +67,11 @@ pub fn Meter.add(edit self, key: K, random_number: u64) {
     }
   }
 
+  // No key is counted for a position that it didn't have.
+  claim every other: K {
+    @counted(other) <= (old self).counted(other) + Int(other == key)
+  }
+
   // A key that's known to be over half of the stream loses none of its count.
   claim every other: K {
     if 2 * (old self).counted(other) > @length {
@@ -93,6 +98,7 @@ pub fn Meter.add(edit self, key: K, random_number: u64) {
     invariant total_count(@tallies) < @length
     invariant not @tallies.has(key)
     invariant keeps_dominant(old @tallies, @tallies, @length)
+    invariant adds_nothing(old @tallies, @tallies)
     invariant if @rate == every_position {
       (old self).is_exact() and identical(@tallies, old @tallies)
     } else {
@@ -166,6 +172,12 @@ spec fn keeps_dominant<K: Key>(before: Map<K, Tally>, after: Map<K, Tally>, leng
   }
 }
 
+spec fn adds_nothing<K: Key>(before: Map<K, Tally>, after: Map<K, Tally>) -> Bool {
+  every key, tally in after {
+    before.get(key) is some(earlier) and tally.count <= earlier.count
+  }
+}
+
 // Thins the tallies to a lower rate, and forgets the keys that have no picked position left.
 fn thin_all<K: Key + Copy + Owned>(
   edit tallies: Map<K, Tally>,
@@ -178,7 +190,7 @@ fn thin_all<K: Key + Copy + Owned>(
   claim tallies.size <= old tallies.size
   claim every _, tally in tallies { tally.count >= 1 }
   claim total_count(tallies) <= total_count(old tallies)
-  claim every key, _ in tallies { (old tallies).has(key) }
+  claim adds_nothing(old tallies, tallies)
   claim keeps_dominant(old tallies, tallies, length)
 
   // A dominant key is spared. In a nearly constant stream, the few positions that it would lose
@@ -186,6 +198,7 @@ fn thin_all<K: Key + Copy + Owned>(
   for _, edit tally in tallies {
     invariant total_count(tallies) <= total_count(old tallies)
     invariant keeps_dominant(old tallies, tallies, length)
+    invariant adds_nothing(old tallies, tallies)
 
     if not tally.is_dominant(length) { tally.thin(rate, edit rng) }
   }
