@@ -7,7 +7,7 @@
   rules and suits a stream with few keys. But its estimates carry no warning, and at capacity 1 a
   dominant key makes them far too high. That includes some nearly constant streams, which the spec
   says should read sensibly: 340 of one key and then 49,660 of another are 0.06 bits, and the
-  typical error is over 2. A key that's held beside the capacity would break rule 4.
+  typical error is about 2. A key that's held beside the capacity would break rule 4.
 - The spec doesn't say what an empty stream reads. It has no reading, since zero would look like a
   total loss of variety to a caller who watches for one.
 - The spec doesn't say when a key is dominant. It's taken to be one that's known to make up more
