@@ -1,17 +1,11 @@
 # Notes
 
 ## Open questions
-- The spec doesn't say how close an estimate has to be, or name a smallest capacity, and a sample of
-  a few keys can't be close on every stream. Rule 5 takes close to mean within a bit, which needs a
-  capacity of 64. Should `Meter.new` refuse less? It doesn't, since a smaller meter keeps the spec's
-  rules and suits a stream with few keys. But its estimates carry no warning, and at capacity 1 a
-  dominant key makes them far too high. That includes some nearly constant streams, which the spec
-  says should read sensibly: 340 of one key and then 49,660 of another are 0.06 bits, and the
-  typical error is about 2. A key that's held beside the capacity would break rule 4.
-- The spec doesn't say what an empty stream reads. It has no reading, since zero would look like a
-  total loss of variety to a caller who watches for one.
-- The spec doesn't say when a key is dominant. It's taken to be one that's known to make up more
-  than half of the stream, so there's at most one at a time.
+- Should a watch's ties allow for rounding? They don't: a fall is the reported baseline minus the
+  reported bits, and is compared with the drop just as it is. So a fall that's a tie on paper can
+  land on either side. Going from 12 equally common keys to 6 falls 0.9999999999999987 bits, which
+  is steady at a drop of 1. An allowance would be a limit that the owner didn't give, and a verdict
+  would no longer follow from its report's numbers.
 
 ## Rules that must always hold
 1. While my distinct keys fit in memory, their counts are exact and the result says so. Once they
@@ -23,8 +17,20 @@
    constant. Its typical error is at most about log2(length) / (2 * sqrt(capacity)) bits. With a
    capacity of 64 or more, it's under one bit on streams of up to a million keys.
 6. Adding a key always finishes, whatever random number I pass.
+7. However long a loss lasts, it never becomes normal by itself: a watch's baseline doesn't move
+   during an alarm, and only a recovery or my relearning ends one.
+8. Each of a watch's windows reads just as a new meter would, given only that window's keys and
+   random numbers.
+9. A watch keeps no more keys than its capacity, and its memory doesn't grow with the number of
+   windows.
+10. A key with half of a stream or window, or less, is never named as dominant, and a named key's
+    count is never too high. While counts are exact, a key with more is always named, with its true
+    count.
 
 ## Other rules
+- An empty stream has no reading, since zero would look like a total loss of variety.
+- A key is dominant when it's known to be more than half of the stream, so there's at most one.
+- Any capacity from 1 is allowed. Estimates below 64 carry no warning but the README's.
 - The same keys and random numbers always give the same readings.
 - Random numbers that are small or repeat still give a fair sample. They only have to be
   unpredictable if someone might choose keys to mislead the meter.
