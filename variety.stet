@@ -25,8 +25,15 @@ pub data Reading {
   length: Int,
 }
 
-// Watches one stream. It counts every key until there are more distinct keys than its capacity, and
-// samples the stream from then on.
+// A key that's known to be over half of a stream.
+pub data DominantKey<K: Owned> {
+  key: K,
+  // How many times it was added. Once counts aren't exact, this may be too low but never too high.
+  count: Int,
+}
+
+// Measures one stream. It counts every key until there are more distinct keys than its capacity,
+// and samples the stream from then on.
 pub type Meter<K: Key + Copy + Owned> {
   pub readonly capacity: Capacity,
   pub readonly length: Int,
@@ -154,6 +161,17 @@ pub fn Meter.reading(self) -> Reading? {
     is_exact: @is_exact(),
     length: @length,
   }
+}
+
+// Returns the key that's known to be over half of the stream, if there is one. A meter that isn't
+// exact may miss a key that's only just over. It takes time in proportion to the number of keys
+// that are kept.
+pub fn Meter.dominant_key(self) -> DominantKey<K>? {
+  for key, tally in @tallies {
+    if tally.is_dominant(@length) { return DominantKey { key, count: tally.count } }
+  }
+
+  none
 }
 
 // How many keys have a tally.
