@@ -1,11 +1,12 @@
 // Estimates the entropy of a stream of keys, which is how unpredictable its next key is, in bounded
-// memory.
+// memory, and watches a stream for a sudden loss of it.
 
 pub module
 
 must only panic explicitly
 
 import random { Rng }
+import ./src/alarm { Alarm }
 import ./src/entropy
 import ./src/logarithms
 import ./src/sampling { Rate, Tally, every_position }
@@ -223,3 +224,74 @@ fn thin_all<K: Key + Copy + Owned>(
 
   tallies.retain((_, tally) => tally.count > 0)
 }
+
+// How many keys make up each of a watch's windows.
+pub type WindowSize = Int where it >= 1
+
+// How many windows a watch remembers, which is 1 or more.
+pub type History = alarm.History
+
+// The fall in bits that starts an alarm, which is finite and above zero.
+pub type DropBits = alarm.DropBits
+
+// One of `:learning`, `:steady`, `:lost`, `:still_lost` and `:recovered`.
+pub type Verdict = alarm.Verdict
+
+// What a watch found in one window.
+pub data Report<K: Owned> {
+  // The first window is number 1.
+  number: Int,
+  reading: Reading,
+  dominant_key: DominantKey<K>?,
+  // The bits that the window was judged against, or none if the watch was learning.
+  baseline: F64?,
+  verdict: Verdict,
+}
+
+// Cuts a stream into windows of one size, and raises an alarm when a window has much less variety
+// than those before it.
+pub type Watch<K: Key + Copy + Owned> {
+  window_size: WindowSize,
+  finished_windows: Int,
+  // The unfinished window.
+  meter: Meter<K>,
+  alarm: Alarm,
+}
+
+// The baseline is the median bits of the last `history` windows that weren't lost. A window that's
+// `drop` bits or more below it starts an alarm, and one that's less than half as far below ends it.
+pub fn Watch.new(
+  capacity: Capacity,
+  window_size: WindowSize,
+  history: History,
+  drop: DropBits,
+) -> Watch<K> {
+  Watch {
+    window_size,
+    finished_windows: 0,
+    meter: Meter<K>.new(capacity),
+    alarm: Alarm.new(history, drop),
+  }
+}
+
+// Adds the stream's next key, with a fresh random number, and returns a report if it's the last key
+// of a window.
+pub fn Watch.add(edit self, key: K, random_number: u64) -> Report<K>? {
+  @meter.add(key, random_number)
+  if @meter.length < @window_size { return none }
+
+  reading = @meter.reading() else panic("a finished window has keys")
+  dominant_key = @meter.dominant_key()
+  @meter = Meter<K>.new(@meter.capacity)
+  @finished_windows += 1
+
+  (baseline, verdict) = @alarm.judge(reading.bits)
+  Report { number: @finished_windows, reading, dominant_key, baseline, verdict }
+}
+
+// Returns the variety of the unfinished window, or none while it's empty.
+pub fn Watch.unfinished_reading(self) -> Reading? { @meter.reading() }
+
+// Accepts a change as permanent, by ending any alarm and forgetting the remembered windows. The
+// unfinished window and the numbering carry on.
+pub fn Watch.relearn(edit self) { @alarm.relearn() }

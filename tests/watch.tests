@@ -1,0 +1,160 @@
+// Follows a watch through streams whose reports are known. Each letter is a key.
+
+import random { Rng }
+import sim
+import tasks
+import variety { DominantKey, Reading, Report, Verdict, Watch }
+
+fn watch_of(history: Int) -> Watch<Char> { Watch<Char>.new(8, window_size: 4, history, drop: 1.0) }
+
+fn add_unfinished(edit watch: Watch<Char>, keys: Str) {
+  for key in keys.chars { expect watch.add(key, 0) is none }
+}
+
+// Adds keys, of which only the last may give a report.
+fn finish(edit watch: Watch<Char>, keys: Str) -> Report<Char> {
+  add_unfinished(edit watch, keys[..keys.size - 1])
+  watch.add(Char(keys[keys.size - 1]), 0) else panic("the last key gave no report")
+}
+
+data Window { keys: Str, bits: F64, baseline: F64?, verdict: Verdict, named: (Char, Int)? = none }
+
+fn expect_reports(history: Int, windows: [Window]) {
+  var watch = watch_of(history)
+  for at, window in windows {
+    report = finish(edit watch, window.keys)
+    expect report.number == at + 1 and report.reading.is_exact and report.reading.length == 4
+    expect report.reading.bits.is_near(window.bits, 1e-12)
+    expect report.baseline == window.baseline and report.verdict == window.verdict
+    expect report.dominant_key.map(named => (named.key, named.count)) == window.named
+  }
+}
+
+const aaab_bits = 0.811278124459133
+
+test "a watch learns, loses variety and recovers" {
+  expect_reports(history: 3, [
+    Window { keys: "abcd", bits: 2.0, baseline: none, verdict: :learning },
+    Window { keys: "aabc", bits: 1.5, baseline: none, verdict: :learning },
+    Window { keys: "abcd", bits: 2.0, baseline: none, verdict: :learning },
+    Window { keys: "aabc", bits: 1.5, baseline: 2.0, verdict: :steady },
+    Window { keys: "aaaa", bits: 0.0, baseline: 1.5, verdict: :lost, named: ('a', 4) },
+    Window { keys: "aaab", bits: aaab_bits, baseline: 1.5, verdict: :still_lost, named: ('a', 3) },
+    Window { keys: "abcd", bits: 2.0, baseline: 1.5, verdict: :recovered },
+    Window { keys: "abcd", bits: 2.0, baseline: 2.0, verdict: :steady },
+  ])
+}
+
+test "a fall of exactly the drop is lost, and one of exactly half is still lost" {
+  expect_reports(history: 1, [
+    Window { keys: "abcd", bits: 2.0, baseline: none, verdict: :learning },
+    Window { keys: "aabb", bits: 1.0, baseline: 2.0, verdict: :lost },
+    Window { keys: "aabc", bits: 1.5, baseline: 2.0, verdict: :still_lost },
+    Window { keys: "abcd", bits: 2.0, baseline: 2.0, verdict: :recovered },
+  ])
+}
+
+test "an even history's baseline is the mean of the middle two" {
+  expect_reports(history: 2, [
+    Window { keys: "abcd", bits: 2.0, baseline: none, verdict: :learning },
+    Window { keys: "aabb", bits: 1.0, baseline: none, verdict: :learning },
+    Window { keys: "aabc", bits: 1.5, baseline: 1.5, verdict: :steady },
+    Window { keys: "aaab", bits: aaab_bits, baseline: 1.25, verdict: :steady, named: ('a', 3) },
+  ])
+}
+
+test "a long loss only becomes normal by relearning" {
+  var watch = watch_of(history: 1)
+  expect finish(edit watch, "abcd").verdict == :learning
+  for number in 2..=100_001 {
+    report = finish(edit watch, "aaaa")
+    expect report.number == number and report.baseline == 2.0
+    expect report.verdict == if number == 2 { Verdict.lost } else { :still_lost }
+  }
+
+  add_unfinished(edit watch, "aa")
+  watch.relearn()
+  relearned = finish(edit watch, "aa")
+  expect relearned.number == 100_002 and relearned.reading.bits == 0.0
+  expect relearned.verdict == :learning and relearned.baseline is none
+
+  next = finish(edit watch, "aaaa")
+  expect next.verdict == :steady and next.baseline == 0.0
+}
+
+test "each window has its own exact label, and the unfinished one can be read" {
+  var watch = Watch<Char>.new(2, window_size: 4, history: 2, drop: 1.0)
+  expect watch.unfinished_reading() is none
+  expect not finish(edit watch, "abcd").reading.is_exact
+  expect watch.unfinished_reading() is none
+
+  add_unfinished(edit watch, "ab")
+  one_bit = Reading { bits: 1.0, equivalent_keys: 2.0, is_exact: true, length: 2 }
+  expect watch.unfinished_reading() == one_bit
+
+  report = finish(edit watch, "ab")
+  expect report.number == 2 and report.reading == Reading { ..one_bit, length: 4 }
+}
+
+test "with a window size of 1, each key names itself and no window is lost" {
+  var watch = Watch<Char>.new(8, window_size: 1, history: 2, drop: each(1.0, 1e-300))
+  for at, key in "abcaab".char_list() {
+    report = watch.add(key, 0) else panic("each key is a window")
+    expect report.number == at + 1 and report.reading.bits == 0.0
+    expect report.dominant_key == DominantKey { key, count: 1 }
+    expect report.verdict == if at < 2 { Verdict.learning } else { :steady }
+  }
+}
+
+// Draws the kth key with a chance in proportion to 1/k, given the running totals of those weights.
+fn draw_key(totals: [F64], edit rng: Rng) -> Text {
+  target = rng.float() * totals[totals.size - 1]
+  "key {totals.partition_point(total => total <= target)}"
+}
+
+test "a long tail's estimates are steady, until one key takes over" {
+  set_time_limit(120s)
+
+  var totals: List<F64> = [1.0]
+  for k in 2..=100_000 { totals.push(totals[k - 2] + 1.0 / F64(k)) }
+
+  var watch = Watch<Text>.new(1024, window_size: 10_000, history: 5, drop: 1.0)
+  var rng = random.new(2027), reports = List<Report<Text>>()
+  for at in 0..1_010_000 {
+    key = if at >= 1_000_000 and at % 10 != 0 { "x" } else { draw_key(totals, edit rng) }
+    if watch.add(key, rng.next()) is some(report) { reports.push(report) }
+  }
+
+  expect reports.size == 101
+  for at, report in reports[..100] {
+    expect report.verdict == if at < 5 { Verdict.learning } else { :steady }
+    expect not report.reading.is_exact and report.reading.bits.is_near(10.0, 0.5)
+  }
+
+  last = reports[100]
+  expect last.number == 101 and last.verdict == :lost and last.reading.bits.is_near(1.3, 0.1)
+  expect last.dominant_key is some(named) and named.key == "x" and 5000 < named.count <= 9000
+}
+
+// A setting that's out of range panics, unless it's a constant, which doesn't compile.
+fn is_refused(capacity: Int, window_size: Int, history: Int, drop: F64) -> Bool {
+  tasks.isolated(() => { _ = Watch<Int>.new(capacity, window_size, history, drop) }) catch _ {
+    return true
+  }
+
+  false
+}
+
+test "a capacity, a window size or a history under 1 is refused" {
+  sim.allow_panics(3)
+  bad = each(0, -1)
+  expect is_refused(bad, 4, 3, 1.0) and is_refused(8, bad, 3, 1.0) and is_refused(8, 4, bad, 1.0)
+}
+
+test "a drop that isn't finite and above zero is refused" {
+  sim.allow_panics(1)
+  expect is_refused(8, 4, 3, each(0.0, -0.0, -1.0, F64.infinity(), -F64.infinity(), F64.nan()))
+}
+
+expect not is_refused(1, 1, 1, F64(0).nextafter(1.0))
+expect not is_refused(Int.max_value(), Int.max_value(), Int.max_value(), F64.max_value())
