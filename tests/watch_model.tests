@@ -1,0 +1,120 @@
+// Compares a watch with a plain model, which keeps everything and has a new meter read each window.
+
+import random
+import variety { Meter, Report, Verdict, Watch }
+
+data Settings { capacity: Int, window_size: Int, history: Int, drop: F64 }
+
+type Model {
+  settings: Settings,
+  unfinished: List<(Int, u64)> = [],
+  windows: Int = 0,
+  // Every report since it last relearned.
+  reports: List<Report<Int>> = [],
+}
+
+fn Model.meter(self) -> Meter<Int> {
+  var meter = Meter<Int>.new(@settings.capacity)
+  for (key, random_number) in @unfinished { meter.add(key, random_number) }
+  meter
+}
+
+fn is_alarming(report: Report<Int>) -> Bool { report.verdict is :lost | :still_lost }
+
+fn Model.baseline(self) -> F64? {
+  normal = @reports.filter(report => not is_alarming(report))
+  if normal.size < @settings.history { return none }
+
+  var bits = normal.last_items(@settings.history).map(report => report.reading.bits)
+  while bits.size > 2 {
+    bits.remove(try bits.find_min_by(each => each))
+    bits.remove(try bits.find_max_by(each => each))
+  }
+
+  bits.sum() / F64(bits.size)
+}
+
+fn Model.verdict(self, bits: F64) -> Verdict {
+  baseline = @baseline() else return :learning
+  if @reports.last() is some(last) and is_alarming(last) {
+    if baseline - bits < @settings.drop / 2.0 { :recovered } else { :still_lost }
+  } else {
+    if baseline - bits >= @settings.drop { :lost } else { :steady }
+  }
+}
+
+fn Model.add(edit self, key: Int, random_number: u64) -> Report<Int>? {
+  @unfinished.push((key, random_number))
+  if @unfinished.size != @settings.window_size { return none }
+
+  meter = @meter()
+  reading = try meter.reading()
+  @windows += 1
+  report = Report {
+    number: @windows,
+    reading,
+    dominant_key: meter.dominant_key(),
+    baseline: @baseline(),
+    verdict: @verdict(reading.bits),
+  }
+
+  @unfinished.clear()
+  @reports.push(report)
+  report
+}
+
+type FewKeys = Int where 0 <= it < 8
+type Small = Int where 1 <= it <= 5
+type Step = add(FewKeys, u64) | read | relearn
+
+// Returns the verdicts that both gave.
+fn expect_agreement(settings: Settings, steps: [Step]) -> Set<Verdict> {
+  Settings { capacity, window_size, history, drop } = settings
+  var watch = Watch<Int>.new(capacity, window_size, history, drop)
+  var model = Model { settings }, verdicts = Set<Verdict>()
+  for step in steps {
+    match step {
+      :add(key, random_number) => {
+        report = watch.add(key, random_number)
+        expect report == model.add(key, random_number)
+        if report is some(given) { verdicts.add(given.verdict) }
+      }
+      :read => expect watch.unfinished_reading() == model.meter().reading()
+      :relearn => {
+        watch.relearn()
+        model.reports.clear()
+      }
+    }
+  }
+
+  verdicts
+}
+
+test "a watch agrees with the model" (
+  steps: [Step],
+  capacity: Small,
+  window_size: Small,
+  history: Small,
+) {
+  _ = expect_agreement(Settings { capacity, window_size, history, drop: each(0.5, 1.0) }, steps)
+}
+
+// Generated steps relearn too often for a long history to fill, or for an alarm to last.
+test "a watch agrees with the model through many alarms, whether or not its windows overflow" {
+  settings = Settings {
+    capacity: each(1, 3, 8),
+    window_size: each(4, 9),
+    history: each(1, 2, 3, 4, 7),
+    drop: each(0.5, 1.0),
+  }
+
+  var rng = random.new(2027), key_count = 8
+  steps = List.filled_by(3000, _ => {
+    if rng.chance(0.05) { key_count = [1, 2, 4, 8, 8][rng.below(5)] }
+    if rng.chance(0.004) { return Step.relearn }
+    if rng.chance(0.2) { return Step.read }
+    Step.add(rng.below(key_count), rng.next())
+  })
+
+  expect expect_agreement(settings, steps) == Set.of(Verdict.all)
+}
