@@ -1,26 +1,18 @@
-// Watches a shop's search terms, a minute at a time, and flags the minutes whose variety is far
-// below the first one's. The searches are made up: a bot starts to repeat one term in minute 4, and
-// from minute 6 a broken page only sends a few.
+// Watches a shop's search terms for a loss of variety. The searches are made up: a bot repeats one
+// term in windows 5 and 6, and from window 8 a broken page only sends a few.
 
 import random { Rng }
-import variety { Meter, Reading }
+import variety { Reading, Report, Watch }
 
-const searches_per_minute = 20_000
+const window_size = 20_000
 
 // Two bits fewer is a quarter as many equivalent keys.
 const alarming_drop_bits = 2.0
 
-fn next_search(minute: Int, edit traffic: Rng) -> Text {
-  if minute >= 6 { return "category {traffic.below(4)}" }
-  if minute >= 4 and traffic.chance(0.9) { return "free tickets" }
+fn next_search(window: Int, edit traffic: Rng) -> Text {
+  if window >= 8 { return "category {traffic.below(4)}" }
+  if 5 <= window <= 6 and traffic.chance(0.9) { return "free tickets" }
   "product {traffic.below(5000)}"
-}
-
-// A meter covers all that it's been given, so each minute gets a new one.
-fn read_minute(minute: Int, edit traffic: Rng, edit rng: Rng) -> Reading {
-  var meter = Meter<Text>.new(1024)
-  for _ in 0..searches_per_minute { meter.add(next_search(minute, edit traffic), rng.next()) }
-  meter.reading() else panic("every minute has searches")
 }
 
 fn describe(reading: Reading) -> Text {
@@ -30,12 +22,21 @@ fn describe(reading: Reading) -> Text {
   "{bits} bits, like {terms} equally common terms ({label})"
 }
 
+fn print_report(report: Report<Text>) {
+  var line = "window {report.number}: {describe(report.reading)}: "
+  line.add(report.verdict.name.replace("_", " "))
+  if report.dominant_key is some(dominant) {
+    line.add(", with at least {dominant.count} searches for {dominant.key}")
+  }
+
+  Console.print(line)
+}
+
 fn main() {
+  var watch = Watch<Text>.new(capacity: 1024, window_size, history: 3, drop: alarming_drop_bits)
   var traffic = random.new(1), rng = random.new(Random.below(Int.max_value()))
-  readings = List.filled_by(7, at => read_minute(at + 1, edit traffic, edit rng))
-  for at, reading in readings {
-    has_dropped = reading.bits < readings[0].bits - alarming_drop_bits
-    warning = if has_dropped { "  <- variety lost" } else { "" }
-    Console.print("minute {at + 1}: {describe(reading)}{warning}")
+  for at in 0..9 * window_size {
+    search = next_search(at / window_size + 1, edit traffic)
+    if watch.add(search, rng.next()) is some(report) { print_report(report) }
   }
 }
