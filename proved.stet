@@ -1,7 +1,7 @@
 // Laws about whole streams. This file is only here for its proofs, and users can't import it.
 
 import ./src/logarithms
-import ./variety { Capacity, Meter, Reading }
+import ./variety { Capacity, DominantKey, Meter, Reading }
 
 // Adds a stream to a new meter, with any random numbers at all.
 fn meter_of<K: Key + Copy + Owned>(
@@ -76,12 +76,38 @@ fn reading_of_repeats<K: Key + Copy + Owned>(
   meter.reading()
 }
 
+fn dominant_key_of<K: Key + Copy + Owned>(
+  keys: [K],
+  random_numbers: [u64],
+  capacity: Capacity,
+) -> DominantKey<K>? {
+  require random_numbers.size == keys.size
+
+  // A key with half or less is never named, and a count is never too high.
+  claim if result is some(named) {
+    keys.size < 2 * named.count and named.count <= keys.count(other => other == named.key)
+  }
+
+  // While the distinct keys fit, a key with more than half is always named, with its true count.
+  claim every key: K {
+    if distinct_count(keys) <= capacity and 2 * keys.count(other => other == key) > keys.size {
+      result is some(named)
+        and named.key == key
+        and named.count == keys.count(other => other == key)
+    }
+  }
+
+  meter_of(keys, random_numbers, capacity).dominant_key()
+}
+
 // A generic function is only proved for the types that it's called with, so this names them.
 pub fn key_types(ints: [Int], texts: [Text], random_numbers: [u64], capacity: Capacity) {
   _ = reading_of(ints, random_numbers, capacity)
   _ = reading_of(texts, random_numbers, capacity)
   _ = reading_of_repeats(ints[0], random_numbers, capacity)
   _ = reading_of_repeats(texts[0], random_numbers, capacity)
+  _ = dominant_key_of(ints, random_numbers, capacity)
+  _ = dominant_key_of(texts, random_numbers, capacity)
 }
 
 spec fn distinct_count<K: Exact>(keys: [K]) -> Int {

@@ -168,6 +168,16 @@ pub fn Meter.reading(self) -> Reading? {
 // exact may miss a key that's only just over. It takes time in proportion to the number of keys
 // that are kept.
 pub fn Meter.dominant_key(self) -> DominantKey<K>? {
+  claim terminates
+  claim never panics
+  claim if result is some(named) {
+    named.count == @counted(named.key) and 2 * named.count > @length
+  }
+
+  claim every key: K {
+    if 2 * @counted(key) > @length { result is some(named) and named.key == key }
+  }
+
   for key, tally in @tallies {
     if tally.is_dominant(@length) { return DominantKey { key, count: tally.count } }
   }
