@@ -267,6 +267,7 @@ pub type Watch<K: Key + Copy + Owned> {
   meter: Meter<K>,
   alarm: Alarm,
 }
+  claim @meter.length < @window_size
 
 // The baseline is the median bits of the last `history` windows that weren't lost. A window that's
 // `drop` bits or more below it starts an alarm, and one that's less than half as far below ends it.
@@ -276,6 +277,11 @@ pub fn Watch.new(
   history: History,
   drop: DropBits,
 ) -> Watch<K> {
+  claim identical(result.meter, Meter<K>.new(capacity))
+  claim result.window_size == window_size and result.finished_windows == 0
+  claim result.alarm.history == history and result.alarm.drop == drop
+  claim result.alarm.remembered.is_empty() and not result.alarm.is_on
+
   Watch {
     window_size,
     finished_windows: 0,
@@ -287,6 +293,32 @@ pub fn Watch.new(
 // Adds the stream's next key, with a fresh random number, and returns a report if it's the last key
 // of a window.
 pub fn Watch.add(edit self, key: K, random_number: u64) -> Report<K>? {
+  spec window = with_key(old @meter, key, random_number)
+
+  claim terminates
+  claim @window_size == old @window_size
+  claim (result is not none) == (old @meter.length + 1 == @window_size)
+  claim if result is none { identical(self, Watch { ..old self, meter: window }) }
+
+  // A report is of its own window, and nothing of that window's keys is left for the next.
+  claim if result is some(report) {
+    identical(some(report.reading), window.reading())
+      and identical(report.dominant_key, window.dominant_key())
+      and identical(@meter, Meter<K>.new(old @meter.capacity))
+      and report.number == @finished_windows == old @finished_windows + 1
+      and alarm.judged(old @alarm, @alarm, report.reading.bits, report.baseline, report.verdict)
+  }
+
+  // An alarm holds the baseline still, and only a recovery ends it.
+  claim if old @alarm.is_on and result?.verdict != :recovered {
+    @alarm.is_on and identical(@alarm.baseline(), (old @alarm).baseline())
+  }
+
+  // A window with as much variety as the baseline never starts an alarm, or keeps one on.
+  claim if result is some(report) and report.baseline is some(baseline) {
+    if report.reading.bits >= baseline { not @alarm.is_on }
+  }
+
   @meter.add(key, random_number)
   if @meter.length < @window_size { return none }
 
@@ -304,4 +336,15 @@ pub fn Watch.unfinished_reading(self) -> Reading? { @meter.reading() }
 
 // Accepts a change as permanent, by ending any alarm and forgetting the remembered windows. The
 // unfinished window and the numbering carry on.
-pub fn Watch.relearn(edit self) { @alarm.relearn() }
+pub fn Watch.relearn(edit self) {
+  claim identical(self, Watch { ..old self, alarm: Alarm.new(old @alarm.history, old @alarm.drop) })
+
+  @alarm.relearn()
+}
+
+// A claim can't call a method that edits, so this gives it the meter that `add` would leave.
+fn with_key<K: Key + Copy + Owned>(meter: Meter<K>, key: K, random_number: u64) -> Meter<K> {
+  var next = copy meter
+  next.add(key, random_number)
+  next
+}

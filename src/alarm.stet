@@ -9,12 +9,16 @@ pub type DropBits = F64 where it.is_finite() and it > 0.0
 pub type Verdict = learning | steady | lost | still_lost | recovered
 
 pub type Alarm {
-  history: History,
-  drop: DropBits,
+  pub readonly history: History,
+  pub readonly drop: DropBits,
   // The bits of the latest windows that weren't lost, oldest first.
-  remembered: List<F64>,
-  is_on: Bool,
+  pub readonly remembered: List<F64>,
+  pub readonly is_on: Bool,
 }
+  // However many windows there have been, no more are remembered than the history.
+  claim @remembered.size <= @history
+  claim if @is_on { @remembered.size == @history }
+  claim every bits in @remembered { 0.0 <= bits <= 64.0 }
 
 pub fn Alarm.new(history: History, drop: DropBits) -> Alarm {
   Alarm { history, drop, remembered: [], is_on: false }
@@ -22,6 +26,9 @@ pub fn Alarm.new(history: History, drop: DropBits) -> Alarm {
 
 // Returns what the next window will be judged against, or none while it's still learning.
 pub fn Alarm.baseline(self) -> F64? {
+  claim (result is none) == (@remembered.size < @history)
+  claim if result is some(baseline) { is_median(baseline, @remembered) }
+
   if @remembered.size < @history { return none }
 
   median(@remembered)
@@ -29,6 +36,10 @@ pub fn Alarm.baseline(self) -> F64? {
 
 // Judges the next window, and returns the baseline that it was judged against, with the verdict.
 pub fn Alarm.judge(edit self, bits: F64) -> (F64?, Verdict) {
+  proved require 0.0 <= bits <= 64.0
+
+  claim judged(old self, self, bits, result.0, result.1)
+
   baseline = @baseline() else {
     @remembered.push(bits)
     return (none, :learning)
@@ -46,6 +57,41 @@ pub fn Alarm.judge(edit self, bits: F64) -> (F64?, Verdict) {
   (baseline, verdict)
 }
 
+// The rules for one window, given the alarm as it was before and after.
+pub spec fn judged(
+  before: Alarm,
+  after: Alarm,
+  bits: F64,
+  baseline: F64?,
+  verdict: Verdict,
+) -> Bool {
+  is_earned = if baseline is some(normal) {
+    match verdict {
+      :learning => false
+      :steady => not before.is_on and normal - bits < before.drop
+      :lost => not before.is_on and normal - bits >= before.drop
+      :recovered => before.is_on and 2.0 * (normal - bits) < before.drop
+      :still_lost => before.is_on and 2.0 * (normal - bits) >= before.drop
+    }
+  } else {
+    verdict == :learning
+  }
+
+  is_remembered_rightly = match verdict {
+    :learning => identical(after.remembered, before.remembered + [bits])
+    :steady | :recovered =>
+      before.remembered.size >= 1 and identical(after.remembered, before.remembered[1..] + [bits])
+    :lost | :still_lost => identical(after.remembered, before.remembered)
+  }
+
+  identical(baseline, before.baseline())
+    and is_earned
+    and is_remembered_rightly
+    and after.is_on == (verdict == :lost or verdict == :still_lost)
+    and after.history == before.history
+    and after.drop == before.drop
+}
+
 pub fn Alarm.relearn(edit self) {
   @remembered.clear()
   @is_on = false
@@ -61,9 +107,23 @@ fn verdict_on(fall: F64, drop: DropBits, is_on: Bool) -> Verdict {
 }
 
 fn median(values: [F64]) -> F64 {
-  require values.size >= 1
+  proved require values.size >= 1 and every value in values { 0.0 <= value <= 64.0 }
+
+  claim is_median(result, values)
 
   in_order = values.sorted()
   upper = in_order[values.size / 2]
   if values.size % 2 == 1 { upper } else { (in_order[values.size / 2 - 1] + upper) / 2.0 }
+}
+
+spec fn is_median(middle: F64, values: [F64]) -> Bool {
+  in_order = values.sorted()
+  half = values.size / 2
+  values.size >= 1
+    and 0.0 <= middle <= 64.0
+    and if values.size == 2 * half {
+      middle == (in_order[half - 1] + in_order[half]) / 2.0
+    } else {
+      middle == in_order[half]
+    }
 }
