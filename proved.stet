@@ -1,7 +1,9 @@
 // Laws about whole streams. This file is only here for its proofs, and users can't import it.
 
 import ./src/logarithms
-import ./variety { Capacity, DominantKey, Meter, Reading }
+import ./variety {
+  Capacity, DominantKey, DropBits, History, Meter, Reading, Report, Watch, WindowSize,
+}
 
 // Adds a stream to a new meter, with any random numbers at all.
 fn meter_of<K: Key + Copy + Owned>(
@@ -100,6 +102,93 @@ fn dominant_key_of<K: Key + Copy + Owned>(
   meter_of(keys, random_numbers, capacity).dominant_key()
 }
 
+// Adds a stream to a new watch, with any random numbers at all, and returns it with its reports.
+fn watch_of<K: Key + Copy + Owned>(
+  keys: [K],
+  random_numbers: [u64],
+  capacity: Capacity,
+  window_size: WindowSize,
+  history: History,
+  drop: DropBits,
+) -> (Watch<K>, List<Report<K>>) {
+  require random_numbers.size == keys.size
+
+  claim terminates
+  claim never panics except [logarithms.in_range]
+  claim result.0.keeps_to(capacity, window_size, history)
+
+  // Every key is in a reported window or the unfinished one.
+  claim result.1.size * window_size + result.0.window().length == keys.size
+  claim result.0.window().length < window_size
+  claim are_numbered_windows(result.1, window_size)
+  claim alarms_hold(result.1)
+
+  var watch = Watch<K>.new(capacity, window_size, history, drop), reports = List<Report<K>>()
+  for at, key in keys {
+    invariant watch.keeps_to(capacity, window_size, history)
+    invariant watch.reported() == reports.size <= at and watch.window().length <= at
+    invariant reports.size * window_size + watch.window().length == at
+    invariant are_numbered_windows(reports, window_size)
+    invariant alarms_hold(reports)
+    invariant if reports.last() is some(last) and last.verdict is :lost | :still_lost {
+      last.baseline is not none and identical(watch.held_baseline(), last.baseline)
+    }
+
+    if watch.add(key, random_numbers[at]) is some(report) { reports.push(report) }
+  }
+
+  (watch, reports)
+}
+
+spec fn are_numbered_windows<K: Owned>(reports: [Report<K>], window_size: Int) -> Bool {
+  every at, report in reports {
+    report.number == at + 1 and report.reading.length == window_size
+  }
+}
+
+// A loss never becomes normal by itself: the next window is judged against the same baseline, and
+// either is still lost or has recovered.
+spec fn alarms_hold<K: Owned>(reports: [Report<K>]) -> Bool {
+  every at in 1..reports.size {
+    if reports[at - 1].verdict is :lost | :still_lost {
+      identical(reports[at].baseline, reports[at - 1].baseline)
+        and reports[at].verdict is :still_lost | :recovered
+    }
+  }
+}
+
+// Gives the same keys to a new meter, and to a watch that's between windows, whatever it has seen.
+fn window_reads_as_new_meter<K: Key + Copy + Owned>(
+  take watch: Watch<K>,
+  keys: [K],
+  random_numbers: [u64],
+  capacity: Capacity,
+  window_size: WindowSize,
+  history: History,
+) -> ProofOnly<Bool> {
+  proved require watch.keeps_to(capacity, window_size, history) and watch.window().length == 0
+  require random_numbers.size == keys.size == window_size
+
+  claim result
+
+  var meter = Meter<K>.new(capacity)
+  for at, key in keys {
+    invariant watch.keeps_to(capacity, window_size, history)
+    invariant identical(watch.window(), meter) and meter.length == at
+
+    meter.add(key, random_numbers[at])
+    if watch.add(key, random_numbers[at]) is some(report) {
+      return proof_only(
+        at == window_size - 1
+          and identical(some(report.reading), meter.reading())
+          and identical(report.dominant_key, meter.dominant_key())
+      )
+    }
+  }
+
+  proof_only(false)
+}
+
 // A generic function is only proved for the types that it's called with, so this names them.
 pub fn key_types(ints: [Int], texts: [Text], random_numbers: [u64], capacity: Capacity) {
   _ = reading_of(ints, random_numbers, capacity)
@@ -108,6 +197,27 @@ pub fn key_types(ints: [Int], texts: [Text], random_numbers: [u64], capacity: Ca
   _ = reading_of_repeats(texts[0], random_numbers, capacity)
   _ = dominant_key_of(ints, random_numbers, capacity)
   _ = dominant_key_of(texts, random_numbers, capacity)
+}
+
+// This does the same for the laws about a watch.
+pub fn watch_key_types(
+  ints: [Int],
+  texts: [Text],
+  random_numbers: [u64],
+  capacity: Capacity,
+  window_size: WindowSize,
+  history: History,
+  drop: DropBits,
+  of_ints: Watch<Int>,
+  of_texts: Watch<Text>,
+) {
+  proved require of_ints.keeps_to(capacity, window_size, history) and of_ints.window().length == 0
+  proved require of_texts.keeps_to(capacity, window_size, history) and of_texts.window().length == 0
+
+  _ = watch_of(ints, random_numbers, capacity, window_size, history, drop)
+  _ = watch_of(texts, random_numbers, capacity, window_size, history, drop)
+  _ = window_reads_as_new_meter(of_ints, ints, random_numbers, capacity, window_size, history)
+  _ = window_reads_as_new_meter(of_texts, texts, random_numbers, capacity, window_size, history)
 }
 
 spec fn distinct_count<K: Exact>(keys: [K]) -> Int {

@@ -268,6 +268,7 @@ pub type Watch<K: Key + Copy + Owned> {
   alarm: Alarm,
 }
   claim @meter.length < @window_size
+  claim if @meter.length == 0 { identical(@meter, Meter<K>.new(@meter.capacity)) }
 
 // The baseline is the median bits of the last `history` windows that weren't lost. A window that's
 // `drop` bits or more below it starts an alarm, and one that's less than half as far below ends it.
@@ -332,7 +333,11 @@ pub fn Watch.add(edit self, key: K, random_number: u64) -> Report<K>? {
 }
 
 // Returns the variety of the unfinished window, or none while it's empty.
-pub fn Watch.unfinished_reading(self) -> Reading? { @meter.reading() }
+pub fn Watch.unfinished_reading(self) -> Reading? {
+  claim identical(result, @window().reading())
+
+  @meter.reading()
+}
 
 // Accepts a change as permanent, by ending any alarm and forgetting the remembered windows. The
 // unfinished window and the numbering carry on.
@@ -340,6 +345,24 @@ pub fn Watch.relearn(edit self) {
   claim identical(self, Watch { ..old self, alarm: Alarm.new(old @alarm.history, old @alarm.drop) })
 
   @alarm.relearn()
+}
+
+// The meter of the unfinished window.
+pub spec fn Watch.window(self) -> Meter<K> { @meter }
+
+// How many reports it has given.
+pub spec fn Watch.reported(self) -> Int { @finished_windows }
+
+// Whether it has these settings, and keeps no more keys or windows than they allow.
+pub spec fn Watch.keeps_to(self, capacity: Int, window_size: Int, history: Int) -> Bool {
+  @meter.kept() <= @meter.capacity == capacity
+    and @alarm.remembered.size <= @alarm.history == history
+    and @window_size == window_size
+}
+
+// The baseline that an alarm is holding, or none if no alarm is on.
+pub spec fn Watch.held_baseline(self) -> F64? {
+  if @alarm.is_on { @alarm.baseline() } else { none }
 }
 
 // A claim can't call a method that edits, so this gives it the meter that `add` would leave.
