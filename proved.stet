@@ -208,8 +208,8 @@ pub fn watch_key_types(
   window_size: WindowSize,
   history: History,
   drop: DropBits,
-  of_ints: Watch<Int>,
-  of_texts: Watch<Text>,
+  edit of_ints: Watch<Int>,
+  edit of_texts: Watch<Text>,
 ) {
   proved require of_ints.keeps_to(capacity, window_size, history) and of_ints.window().length == 0
   proved require of_texts.keeps_to(capacity, window_size, history) and of_texts.window().length == 0
@@ -218,6 +218,10 @@ pub fn watch_key_types(
   _ = watch_of(texts, random_numbers, capacity, window_size, history, drop)
   _ = window_reads_as_new_meter(of_ints, ints, random_numbers, capacity, window_size, history)
   _ = window_reads_as_new_meter(of_texts, texts, random_numbers, capacity, window_size, history)
+  _ = of_ints.unfinished_reading()
+  _ = of_texts.unfinished_reading()
+  of_ints.relearn()
+  of_texts.relearn()
 }
 
 spec fn distinct_count<K: Exact>(keys: [K]) -> Int {
