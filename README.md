@@ -2,7 +2,8 @@
 
 Estimates the entropy of a stream of keys in bounded memory. Entropy says how unpredictable the next
 key is, so a sudden fall in it, among error codes, search terms or destinations, is often the first
-sign of trouble.
+sign of trouble. A **meter** measures a whole stream, and a **watch** raises an alarm at such a
+fall.
 
 Add the package to your program with `stet add PATH/TO/THIS/FOLDER my/variety`, and then:
 
@@ -31,11 +32,80 @@ fn main() {
 | `reading()` | Returns `bits`, `equivalent_keys` (2 to the power of `bits`), `is_exact` and `length`, or none if the stream is empty. |
 | `is_exact()` | Says whether all the distinct keys so far have fit. |
 | `exact_count(key)` | Returns how often a key was added, or none once the meter isn't exact. |
+| `dominant_key()` | Returns the `key` that's known to be over half of the stream, with its `count`, or none. |
 
-A meter covers everything that it's been given, so to see a change, start a new one for each period.
-demo/main.stet does that, and `stet run demo/main.stet` runs it.
+While counts are exact, a key with more than half is always named, with its true count. After that,
+the count may be too low but never too high, so a key that's only just over half may be missed. At a
+capacity of 64 or more, a key with 60% is named in all but very unlucky runs.
 
-## How it works
+## Watching for a loss
+A meter never forgets, so a sudden change hardly moves it. A watch cuts the stream into windows of a
+fixed number of keys, reads each one as a new meter would, and compares it with those before it.
+
+```stet
+import random
+import my/variety { Watch }
+
+fn main() {
+  var watch = Watch<Text>.new(capacity: 1024, window_size: 10_000, history: 5, drop: 1.0)
+  var rng = random.new(Random.below(Int.max_value()))
+  for at in 0..100_000 {
+    search = if at < 80_000 { "product {at % 500}" } else { "free tickets" }
+    report = watch.add(search, rng.next()) else continue
+    if report.verdict is :lost {
+      // This prints "window 9 lost variety", and then "free tickets came at least 10000 times".
+      Console.print("window {report.number} lost variety")
+      if report.dominant_key is some(dominant) {
+        Console.print("{dominant.key} came at least {dominant.count} times")
+      }
+    }
+  }
+}
+```
+demo/main.stet is a longer example, and `stet run demo/main.stet` runs it.
+
+| Call | What it does |
+|-|-|
+| `Watch<K>.new(capacity, window_size, history, drop)` | Makes a watch. The first three have to be 1 or more, and `drop`, in bits, has to be finite and above zero. As with a meter's capacity, a bad constant doesn't compile and any other bad value panics, so check a setting from outside first, as in `DropBits.of(drop)`. |
+| `add(key, random_number)` | Adds the next key. If that's the last of a window, it returns a report, with the window's `number` (from 1), `reading`, `dominant_key`, `baseline` and `verdict`. Otherwise it returns none. |
+| `unfinished_reading()` | Returns the unfinished window's reading, or none while it's empty. |
+| `relearn()` | Accepts a permanent change, by ending any alarm and forgetting the remembered windows. The unfinished window and the numbering carry on. |
+
+A watch remembers the bits of `history` windows, and their median is the baseline. With an even
+history, that's the mean of the middle two. A window's fall is the baseline minus its bits.
+
+| Verdict | When | The window is |
+|-|-|-|
+| `:learning` | Fewer than `history` windows are remembered, so there's no baseline. | remembered |
+| `:steady` | No alarm is on, and the fall is less than the drop. That includes a rise. | remembered in place of the oldest |
+| `:lost` | No alarm is on, and the fall is the drop or more. This starts an alarm. | not remembered |
+| `:still_lost` | An alarm is on, and the fall is half the drop or more. | not remembered |
+| `:recovered` | An alarm is on, and the fall is less than half the drop. This ends it. | remembered in place of the oldest |
+
+**A slow decline raises no alarm.** Each window that falls by less than the drop is remembered, so
+the baseline follows it down, even to zero. To catch that, also compare each report's bits with a
+floor of your own. With a history of 1 or 2, even a sudden loss can slip by as two small falls, if
+it starts partway through a window, so use 3 or more. A loss that's there while the watch is
+learning is learned as normal.
+
+The last key of a window takes longer to add, since the watch reads the window and sorts the
+remembered bits. That sort takes about 0.25 ms at a history of 10,000.
+
+### Choosing a drop
+**Use a drop of at least eight times an estimate's typical error,** which is under Choosing a
+capacity below. A window and its baseline can each be out, and a recovery has to come within half
+the drop. For the hardest stream that's known, in windows of up to a million keys, that's about:
+
+| Capacity | 64 | 256 | 1,024 | 4,096 |
+|-|-:|-:|-:|-:|
+| Smallest drop, in bits | 5 | 2.5 | 1 | 0.5 |
+
+For a smaller drop, use a larger capacity. A capacity of at least the window size makes every window
+exact. Your traffic also varies by itself, and more so in small windows, so see how far ordinary
+windows fall, and stay well above that. But keep the drop under your usual bits, since no window can
+fall further than its baseline. A drop of 1 is half as many equivalent keys, and 2 is a quarter.
+
+## How a meter works
 A meter counts exactly until the distinct keys outnumber its capacity. Then it samples the stream's
 positions, at a rate that falls whenever it needs room, and counts how often each sampled key
 recurs. A key that's known to be over half of the stream keeps its count, and is corrected
@@ -72,8 +142,21 @@ type of key:
 - It never counts a key more often than it was added, even in a sample. While a key's count is over
   half of the stream, that count loses nothing and misses nothing.
 - A stream of one repeated key always reads exactly zero bits and one equivalent key.
-- `add` and `reading` always finish, and only an empty stream has no reading. The formula never
-  gives NaN, and nothing panics unless the first check below fails.
+- A key with half of the stream or less is never named as dominant, and a named key's count is never
+  too high. While the distinct keys fit, a key with more is always named, with its true count.
+- A meter's `add` and `reading` always finish, and only an empty stream has no reading. The formula
+  never gives NaN, and nothing panics unless the first check below fails.
+
+And of a watch, with any settings:
+- Only the last key of each window gives a report, and reports are numbered from 1. Each has the
+  reading and the dominant key that a new meter would give for that window's keys and random
+  numbers.
+- Each baseline and verdict, and what's then remembered, follows the rules under Watching for a
+  loss. A window with at least the baseline's bits is never lost or still lost.
+- During an alarm, adding keys never moves the baseline, and only a recovery ends the alarm.
+  Relearning ends it and forgets the remembered windows, and changes nothing else.
+- It never holds more keys than its capacity, or remembers more windows than its history.
+- `add` always finishes, and a watch that's given a stream only panics if that same check fails.
 
 The proofs assume the claims of Stet's own libraries, and that memory doesn't run out. Apart from
 one repeated key, they don't say that a reading is the right number.
@@ -91,8 +174,13 @@ one repeated key, they don't say that a reading is the right number.
   and on runs of 20 million keys. At 64 and 256, they're also tested to lean neither way.
 - That a common key that comes, goes or is replaced doesn't make estimates lean far too low, at
   capacities from 1 to 16.
+- That a meter of capacity 64 names a key with 60% of the stream. In a million runs of 1,000 keys in
+  which that key came last, it was missed once.
+- That the drops under Choosing a drop raise no false alarm on the hardest known stream, and let a
+  real one end, in 1,000 windows of 10,000 keys and 40 windows of a million.
+- That a watch's settings are refused when they're out of range.
 - That a meter of capacity 2 keeps a sample beside a dominant key.
 - That every bit of a random number affects the sample.
 - That the same keys and random numbers give the same readings, whether or not others were taken on
   the way.
-- That a record works as a key. No other type of key is tried.
+- That a record works as a meter's key, and a Char as a watch's. No other type of key is tried.
