@@ -1,11 +1,11 @@
 # Notes
 
 ## Open questions
-- Should a watch's ties allow for rounding? They don't: a fall is the reported baseline minus the
-  reported bits, and is compared with the drop just as it is. So a fall that's a tie on paper can
-  land on either side. Going from 12 equally common keys to 6 falls 0.9999999999999987 bits, which
-  is steady at a drop of 1. An allowance would be a limit that the owner didn't give, and a verdict
-  would no longer follow from its report's numbers.
+- Should a shorter history move the baseline during an alarm? It doesn't. Forgetting windows can
+  change their median, but rule 7 says that the baseline stays still. So the windows are forgotten
+  at once, and the alarm keeps the baseline that it started with until it ends. Say that windows of
+  2, 2 and 1.5 bits are remembered, one of 1 bit is lost, and the history is cut to 1. A window of
+  1.5 bits is then still lost against 2, where it would otherwise have recovered against 1.5.
 
 ## Rules that must always hold
 1. While my distinct keys fit in memory, their counts are exact and the result says so. Once they
@@ -26,6 +26,11 @@
 10. A key with half of a stream or window, or less, is never named as dominant, and a named key's
     count is never too high. While counts are exact, a key with more is always named, with its true
     count.
+11. Changing a watch's drop or history never changes a window's number, reading or dominant key,
+    including the unfinished window's.
+12. A watch that has finished learning only learns again when I tell it to relearn.
+13. Giving a setting the value that it already has changes nothing.
+14. A verdict follows from its report's own numbers, with no allowance for rounding.
 
 ## Other rules
 - An empty stream has no reading, since zero would look like a total loss of variety.
