@@ -339,6 +339,9 @@ pub fn Watch.unfinished_reading(self) -> Reading? {
   @meter.reading()
 }
 
+// Changes the drop from the next report on, even during an alarm.
+pub fn Watch.set_drop(edit self, drop: DropBits) { @alarm.set_drop(drop) }
+
 // Accepts a change as permanent, by ending any alarm and forgetting the remembered windows. The
 // unfinished window and the numbering carry on.
 pub fn Watch.relearn(edit self) {

@@ -92,6 +92,8 @@ pub spec fn judged(
     and after.drop == before.drop
 }
 
+pub fn Alarm.set_drop(edit self, drop: DropBits) { @drop = drop }
+
 pub fn Alarm.relearn(edit self) {
   @remembered.clear()
   @is_on = false

@@ -158,3 +158,70 @@ test "a drop that isn't finite and above zero is refused" {
 
 expect not is_refused(1, 1, 1, F64(0).nextafter(1.0))
 expect not is_refused(Int.max_value(), Int.max_value(), Int.max_value(), F64.max_value())
+
+// Adds a whole window, and checks how it's judged.
+fn expect_window(edit watch: Watch<Char>, keys: Str, verdict: Verdict, against: F64? = none) {
+  report = finish(edit watch, keys)
+  expect report.verdict == verdict and report.baseline == against
+}
+
+// Returns a watch whose reports on these windows all said that it was learning.
+fn watch_after(history: Int, windows: Str) -> Watch<Char> {
+  var watch = watch_of(history)
+  for keys in windows.words() { expect_window(edit watch, keys, :learning) }
+  watch
+}
+
+test "a smaller drop is used for the window that's unfinished" {
+  var watch = watch_after(history: 1, "abcd")
+  add_unfinished(edit watch, "aa")
+  watch.set_drop(0.4)
+  report = finish(edit watch, "bc")
+  expect report.number == 2 and report.reading.bits == 1.5 and report.reading.length == 4
+  expect report.verdict == :lost and report.baseline == 2.0
+  expect_window(edit watch, "abcd", :recovered, against: 2.0)
+}
+
+test "a larger drop lets a larger fall pass" {
+  var watch = watch_after(history: 1, "abcd")
+  watch.set_drop(1.5)
+  expect_window(edit watch, "aabb", :steady, against: 2.0)
+}
+
+test "a new drop leaves an alarm on, and decides when it has recovered" {
+  var watch = watch_after(history: 1, "abcd")
+  expect_window(edit watch, "aabb", :lost, against: 2.0)
+  watch.set_drop(2.0)
+  expect_window(edit watch, "aabb", :still_lost, against: 2.0)
+  watch.set_drop(2.5)
+  expect_window(edit watch, "aabb", :recovered, against: 2.0)
+}
+
+test "relearning keeps the latest drop" {
+  var watch = watch_after(history: 1, "abcd")
+  watch.set_drop(0.4)
+  watch.relearn()
+  expect_window(edit watch, "abcd", :learning)
+  expect_window(edit watch, "aabc", :lost, against: 2.0)
+}
+
+fn is_change_refused(change: concurrent fn(edit Watch<Char>)) -> Bool {
+  running = watch_after(history: 1, "abcd")
+  tasks.isolated(() => {
+    var watch = copy running
+    change(edit watch)
+  }) catch _ {
+    return true
+  }
+
+  false
+}
+
+test "a change to a drop that isn't finite and above zero is refused" {
+  sim.allow_panics(1)
+  bad = each(0.0, -0.0, -1.0, F64.infinity(), -F64.infinity(), F64.nan())
+  expect is_change_refused(watch => watch.set_drop(bad))
+}
+
+expect not is_change_refused(watch => watch.set_drop(F64(0).nextafter(1.0)))
+expect not is_change_refused(watch => watch.set_drop(F64.max_value()))
