@@ -281,7 +281,7 @@ pub fn Watch.new(
   claim identical(result.meter, Meter<K>.new(capacity))
   claim result.window_size == window_size and result.finished_windows == 0
   claim result.alarm.history == history and result.alarm.drop == drop
-  claim result.alarm.remembered.is_empty() and not result.alarm.is_on
+  claim result.alarm.remembered.is_empty() and not result.alarm.is_on()
 
   Watch {
     window_size,
@@ -311,13 +311,13 @@ pub fn Watch.add(edit self, key: K, random_number: u64) -> Report<K>? {
   }
 
   // An alarm holds the baseline still, and only a recovery ends it.
-  claim if old @alarm.is_on and result?.verdict != :recovered {
-    @alarm.is_on and identical(@alarm.baseline(), (old @alarm).baseline())
+  claim if (old @alarm).is_on() and result?.verdict != :recovered {
+    @alarm.is_on() and identical(@alarm.baseline(), (old @alarm).baseline())
   }
 
   // A window with as much variety as the baseline never starts an alarm, or keeps one on.
   claim if result is some(report) and report.baseline is some(baseline) {
-    if report.reading.bits >= baseline { not @alarm.is_on }
+    if report.reading.bits >= baseline { not @alarm.is_on() }
   }
 
   @meter.add(key, random_number)
@@ -365,7 +365,7 @@ pub spec fn Watch.keeps_to(self, capacity: Int, window_size: Int, history: Int) 
 
 // The baseline that an alarm is holding, or none if no alarm is on.
 pub spec fn Watch.held_baseline(self) -> F64? {
-  if @alarm.is_on { @alarm.baseline() } else { none }
+  if @alarm.is_on() { @alarm.baseline() } else { none }
 }
 
 // A claim can't call a method that edits, so this gives it the meter that `add` would leave.

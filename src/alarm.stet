@@ -8,30 +8,38 @@ pub type DropBits = F64 where it.is_finite() and it > 0.0
 
 pub type Verdict = learning | steady | lost | still_lost | recovered
 
+// While an alarm is on, it holds the baseline that the first lost window was judged against.
+pub type Phase = learning | watching | holding(F64)
+
 pub type Alarm {
   pub readonly history: History,
   pub readonly drop: DropBits,
   // The bits of the latest windows that weren't lost, oldest first.
   pub readonly remembered: List<F64>,
-  pub readonly is_on: Bool,
+  pub readonly phase: Phase,
 }
   // However many windows there have been, no more are remembered than the history.
   claim @remembered.size <= @history
-  claim if @is_on { @remembered.size == @history }
+  claim (@phase is :learning) == (@remembered.size < @history)
+  claim if @phase is :holding(held) { is_median(held, @remembered) }
   claim every bits in @remembered { 0.0 <= bits <= 64.0 }
 
 pub fn Alarm.new(history: History, drop: DropBits) -> Alarm {
-  Alarm { history, drop, remembered: [], is_on: false }
+  Alarm { history, drop, remembered: [], phase: :learning }
 }
+
+pub fn Alarm.is_on(self) -> Bool { @phase is :holding(_) }
 
 // Returns what the next window will be judged against, or none while it's still learning.
 pub fn Alarm.baseline(self) -> F64? {
   claim (result is none) == (@remembered.size < @history)
   claim if result is some(baseline) { is_median(baseline, @remembered) }
 
-  if @remembered.size < @history { return none }
-
-  median(@remembered)
+  match @phase {
+    :learning => none
+    :watching => median(@remembered)
+    :holding(held) => held
+  }
 }
 
 // Judges the next window, and returns the baseline that it was judged against, with the verdict.
@@ -42,14 +50,17 @@ pub fn Alarm.judge(edit self, bits: F64) -> (F64?, Verdict) {
 
   baseline = @baseline() else {
     @remembered.push(bits)
+    if @remembered.size == @history { @phase = :watching }
     return (none, :learning)
   }
 
-  verdict = verdict_on(baseline - bits, @drop, @is_on)
-  @is_on = verdict is :lost | :still_lost
+  verdict = verdict_on(baseline - bits, @drop, @is_on())
 
   // If a lost window were remembered, a long loss would become the baseline.
-  if not @is_on {
+  if verdict is :lost | :still_lost {
+    @phase = :holding(baseline)
+  } else {
+    @phase = :watching
     @remembered.remove(0)
     @remembered.push(bits)
   }
@@ -68,10 +79,10 @@ pub spec fn judged(
   is_earned = if baseline is some(normal) {
     match verdict {
       :learning => false
-      :steady => not before.is_on and normal - bits < before.drop
-      :lost => not before.is_on and normal - bits >= before.drop
-      :recovered => before.is_on and 2.0 * (normal - bits) < before.drop
-      :still_lost => before.is_on and 2.0 * (normal - bits) >= before.drop
+      :steady => not before.is_on() and normal - bits < before.drop
+      :lost => not before.is_on() and normal - bits >= before.drop
+      :recovered => before.is_on() and 2.0 * (normal - bits) < before.drop
+      :still_lost => before.is_on() and 2.0 * (normal - bits) >= before.drop
     }
   } else {
     verdict == :learning
@@ -87,7 +98,7 @@ pub spec fn judged(
   identical(baseline, before.baseline())
     and is_earned
     and is_remembered_rightly
-    and after.is_on == (verdict == :lost or verdict == :still_lost)
+    and after.is_on() == (verdict == :lost or verdict == :still_lost)
     and after.history == before.history
     and after.drop == before.drop
 }
@@ -96,7 +107,7 @@ pub fn Alarm.set_drop(edit self, drop: DropBits) { @drop = drop }
 
 pub fn Alarm.relearn(edit self) {
   @remembered.clear()
-  @is_on = false
+  @phase = :learning
 }
 
 fn verdict_on(fall: F64, drop: DropBits, is_on: Bool) -> Verdict {
