@@ -342,6 +342,10 @@ pub fn Watch.unfinished_reading(self) -> Reading? {
 // Changes the drop from the next report on, even during an alarm.
 pub fn Watch.set_drop(edit self, drop: DropBits) { @alarm.set_drop(drop) }
 
+// Changes how many windows are remembered. A shorter history forgets the oldest for good, which can
+// finish the learning, and a longer one never starts it again. An alarm keeps its baseline.
+pub fn Watch.set_history(edit self, history: History) { @alarm.set_history(history) }
+
 // Accepts a change as permanent, by ending any alarm and forgetting the remembered windows. The
 // unfinished window and the numbering carry on.
 pub fn Watch.relearn(edit self) {

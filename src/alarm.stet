@@ -20,8 +20,8 @@ pub type Alarm {
 }
   // However many windows there have been, no more are remembered than the history.
   claim @remembered.size <= @history
-  claim (@phase is :learning) == (@remembered.size < @history)
-  claim if @phase is :holding(held) { is_median(held, @remembered) }
+  claim if @phase is :learning { @remembered.size < @history } else { @remembered.size >= 1 }
+  claim if @phase is :holding(held) { 0.0 <= held <= 64.0 }
   claim every bits in @remembered { 0.0 <= bits <= 64.0 }
 
 pub fn Alarm.new(history: History, drop: DropBits) -> Alarm {
@@ -32,8 +32,8 @@ pub fn Alarm.is_on(self) -> Bool { @phase is :holding(_) }
 
 // Returns what the next window will be judged against, or none while it's still learning.
 pub fn Alarm.baseline(self) -> F64? {
-  claim (result is none) == (@remembered.size < @history)
-  claim if result is some(baseline) { is_median(baseline, @remembered) }
+  claim (result is none) == (@phase is :learning)
+  claim if result is some(baseline) and not @is_on() { is_median(baseline, @remembered) }
 
   match @phase {
     :learning => none
@@ -61,7 +61,7 @@ pub fn Alarm.judge(edit self, bits: F64) -> (F64?, Verdict) {
     @phase = :holding(baseline)
   } else {
     @phase = :watching
-    @remembered.remove(0)
+    if @remembered.size == @history { @remembered.remove(0) }
     @remembered.push(bits)
   }
 
@@ -91,19 +91,30 @@ pub spec fn judged(
   is_remembered_rightly = match verdict {
     :learning => identical(after.remembered, before.remembered + [bits])
     :steady | :recovered =>
-      before.remembered.size >= 1 and identical(after.remembered, before.remembered[1..] + [bits])
+      identical(after.remembered, newest(before.remembered + [bits], before.history))
     :lost | :still_lost => identical(after.remembered, before.remembered)
   }
 
   identical(baseline, before.baseline())
     and is_earned
     and is_remembered_rightly
+    and (after.phase is :learning)
+      == (verdict == :learning and after.remembered.size < before.history)
+    and (if after.is_on() { identical(after.baseline(), baseline) })
     and after.is_on() == (verdict == :lost or verdict == :still_lost)
     and after.history == before.history
     and after.drop == before.drop
 }
 
 pub fn Alarm.set_drop(edit self, drop: DropBits) { @drop = drop }
+
+// An alarm that's on keeps its baseline, even if the windows that it came from are forgotten.
+// Otherwise a shorter history could lower the baseline, and a loss would seem to have recovered.
+pub fn Alarm.set_history(edit self, history: History) {
+  @history = history
+  if @remembered.size > history { @remembered.remove_range(0, @remembered.size - history) }
+  if @phase is :learning and @remembered.size == history { @phase = :watching }
+}
 
 pub fn Alarm.relearn(edit self) {
   @remembered.clear()
@@ -139,4 +150,9 @@ spec fn is_median(middle: F64, values: [F64]) -> Bool {
     } else {
       middle == in_order[half]
     }
+}
+
+// The last `count` windows, or all of them if there are fewer.
+pub spec fn newest(windows: [F64], count: History) -> [F64] {
+  windows[max(0, windows.size - count)..]
 }
