@@ -11,6 +11,10 @@ type Model {
   windows: Int = 0,
   // Every report since it last relearned.
   reports: List<Report<Int>> = [],
+  // How many of those were already forgotten when the history last changed.
+  forgotten: Int = 0,
+  // Whether it had finished learning by then.
+  had_learned: Bool = false,
 }
 
 fn Model.meter(self) -> Meter<Int> {
@@ -21,11 +25,27 @@ fn Model.meter(self) -> Meter<Int> {
 
 fn is_alarming(report: Report<Int>) -> Bool { report.verdict is :lost | :still_lost }
 
-fn Model.baseline(self) -> F64? {
-  normal = @reports.filter(report => not is_alarming(report))
-  if normal.size < @settings.history { return none }
+fn Model.normal_bits(self) -> List<F64> {
+  @reports.filter(report => not is_alarming(report)).map(report => report.reading.bits)
+}
 
-  var bits = normal.last_items(@settings.history).map(report => report.reading.bits)
+fn Model.remembered(self) -> List<F64> {
+  copy @normal_bits()[@forgotten..].last_items(@settings.history)
+}
+
+fn Model.has_learned(self) -> Bool { @had_learned or @remembered().size == @settings.history }
+
+fn Model.set_history(edit self, history: Int) {
+  @had_learned = @has_learned()
+  @forgotten = @normal_bits().size - @remembered().size
+  @settings.history = history
+}
+
+fn Model.baseline(self) -> F64? {
+  if not @has_learned() { return none }
+  if @reports.last() is some(last) and is_alarming(last) { return last.baseline }
+
+  var bits = @remembered()
   while bits.size > 2 {
     bits.remove(try bits.find_min_by(each => each))
     bits.remove(try bits.find_max_by(each => each))
@@ -65,7 +85,7 @@ fn Model.add(edit self, key: Int, random_number: u64) -> Report<Int>? {
 
 type FewKeys = Int where 0 <= it < 8
 type Small = Int where 1 <= it <= 5
-type Step = add(FewKeys, u64) | read | relearn
+type Step = add(FewKeys, u64) | read | relearn | set_history(Small) | set_drop(quarters: Small)
 
 // Returns the verdicts that both gave.
 fn expect_agreement(settings: Settings, steps: [Step]) -> Set<Verdict> {
@@ -82,7 +102,15 @@ fn expect_agreement(settings: Settings, steps: [Step]) -> Set<Verdict> {
       :read => expect watch.unfinished_reading() == model.meter().reading()
       :relearn => {
         watch.relearn()
-        model.reports.clear()
+        model = Model { ..model, reports: [], forgotten: 0, had_learned: false }
+      }
+      :set_history(windows) => {
+        watch.set_history(windows)
+        model.set_history(windows)
+      }
+      :set_drop(quarters) => {
+        watch.set_drop(F64(quarters) / 4.0)
+        model.settings.drop = F64(quarters) / 4.0
       }
     }
   }
@@ -96,7 +124,9 @@ test "a watch agrees with the model" (
   window_size: Small,
   history: Small,
 ) {
-  _ = expect_agreement(Settings { capacity, window_size, history, drop: each(0.5, 1.0) }, steps)
+  settings = Settings { capacity, window_size, history, drop: each(0.5, 1.0) }
+  _ = expect_agreement(settings, steps)
+  _ = expect_agreement(settings, steps.filter(step => step is :add(_, _) | :read | :relearn))
 }
 
 // Generated steps relearn too often for a long history to fill, or for an alarm to last.
@@ -112,6 +142,24 @@ test "a watch agrees with the model through many alarms, whether or not its wind
   steps = List.filled_by(3000, _ => {
     if rng.chance(0.05) { key_count = [1, 2, 4, 8, 8][rng.below(5)] }
     if rng.chance(0.004) { return Step.relearn }
+    if rng.chance(0.2) { return Step.read }
+    Step.add(rng.below(key_count), rng.next())
+  })
+
+  expect expect_agreement(settings, steps) == Set.of(Verdict.all)
+}
+
+test "a watch agrees with the model while its settings keep changing" {
+  settings = Settings { capacity: each(3, 8), window_size: 4, history: 3, drop: 1.0 }
+
+  // At the higher chance, there are often several changes within one window.
+  change_chance = each(0.03, 0.3)
+  var rng = random.new(each(0..5)), key_count = 8
+  steps = List.filled_by(3000, _ => {
+    if rng.chance(0.05) { key_count = [1, 2, 4, 8, 8][rng.below(5)] }
+    if rng.chance(0.004) { return Step.relearn }
+    if rng.chance(change_chance) { return Step.set_history(1 + rng.below(5)) }
+    if rng.chance(change_chance) { return Step.set_drop(1 + rng.below(5)) }
     if rng.chance(0.2) { return Step.read }
     Step.add(rng.below(key_count), rng.next())
   })
