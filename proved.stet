@@ -222,6 +222,10 @@ pub fn watch_key_types(
   _ = of_texts.unfinished_reading()
   of_ints.relearn()
   of_texts.relearn()
+  of_ints.set_drop(drop)
+  of_texts.set_drop(drop)
+  of_ints.set_history(history)
+  of_texts.set_history(history)
 }
 
 spec fn distinct_count<K: Exact>(keys: [K]) -> Int {

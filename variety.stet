@@ -281,7 +281,7 @@ pub fn Watch.new(
   claim identical(result.meter, Meter<K>.new(capacity))
   claim result.window_size == window_size and result.finished_windows == 0
   claim result.alarm.history == history and result.alarm.drop == drop
-  claim result.alarm.remembered.is_empty() and not result.alarm.is_on()
+  claim result.alarm.remembered.is_empty() and result.is_learning()
 
   Watch {
     window_size,
@@ -315,6 +315,9 @@ pub fn Watch.add(edit self, key: K, random_number: u64) -> Report<K>? {
     @alarm.is_on() and identical(@alarm.baseline(), (old @alarm).baseline())
   }
 
+  // Unless the history is changed, each baseline is the median of that many windows.
+  claim if (old @alarm).uses_whole_history() { @alarm.uses_whole_history() }
+
   // A window with as much variety as the baseline never starts an alarm, or keeps one on.
   claim if result is some(report) and report.baseline is some(baseline) {
     if report.reading.bits >= baseline { not @alarm.is_on() }
@@ -340,11 +343,34 @@ pub fn Watch.unfinished_reading(self) -> Reading? {
 }
 
 // Changes the drop from the next report on, even during an alarm.
-pub fn Watch.set_drop(edit self, drop: DropBits) { @alarm.set_drop(drop) }
+pub fn Watch.set_drop(edit self, drop: DropBits) {
+  claim terminates
+  claim never panics
+  claim identical(self, Watch { ..old self, alarm: @alarm })
+  claim @alarm.drop == drop and @alarm.history == old @alarm.history
+  claim identical(@alarm.remembered, old @alarm.remembered)
+  claim identical(@alarm.phase, old @alarm.phase)
+  claim if drop == old @alarm.drop { identical(self, old self) }
+
+  @alarm.set_drop(drop)
+}
 
 // Changes how many windows are remembered. A shorter history forgets the oldest for good, which can
 // finish the learning, and a longer one never starts it again. An alarm keeps its baseline.
-pub fn Watch.set_history(edit self, history: History) { @alarm.set_history(history) }
+pub fn Watch.set_history(edit self, history: History) {
+  claim terminates
+  claim never panics
+  claim identical(self, Watch { ..old self, alarm: @alarm })
+  claim @alarm.history == history and @alarm.drop == old @alarm.drop
+  claim identical(@alarm.remembered, alarm.newest(old @alarm.remembered, history))
+  claim @is_learning() == ((old self).is_learning() and old @alarm.remembered.size < history)
+  claim if history == old @alarm.history { identical(self, old self) }
+
+  // It never starts an alarm, ends one or moves its baseline.
+  claim identical(@held_baseline(), (old self).held_baseline())
+
+  @alarm.set_history(history)
+}
 
 // Accepts a change as permanent, by ending any alarm and forgetting the remembered windows. The
 // unfinished window and the numbering carry on.
@@ -366,6 +392,9 @@ pub spec fn Watch.keeps_to(self, capacity: Int, window_size: Int, history: Int) 
     and @alarm.remembered.size <= @alarm.history == history
     and @window_size == window_size
 }
+
+// Whether its next report will say that it's learning.
+pub spec fn Watch.is_learning(self) -> Bool { @alarm.phase is :learning }
 
 // The baseline that an alarm is holding, or none if no alarm is on.
 pub spec fn Watch.held_baseline(self) -> F64? {

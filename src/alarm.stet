@@ -33,6 +33,7 @@ pub fn Alarm.is_on(self) -> Bool { @phase is :holding(_) }
 // Returns what the next window will be judged against, or none while it's still learning.
 pub fn Alarm.baseline(self) -> F64? {
   claim (result is none) == (@phase is :learning)
+  claim if result is some(baseline) { 0.0 <= baseline <= 64.0 }
   claim if result is some(baseline) and not @is_on() { is_median(baseline, @remembered) }
 
   match @phase {
@@ -47,6 +48,8 @@ pub fn Alarm.judge(edit self, bits: F64) -> (F64?, Verdict) {
   proved require 0.0 <= bits <= 64.0
 
   claim judged(old self, self, bits, result.0, result.1)
+  claim if (old self).uses_whole_history() { @uses_whole_history() }
+  claim if result.0 is some(baseline) and bits >= baseline { not @is_on() }
 
   baseline = @baseline() else {
     @remembered.push(bits)
@@ -66,6 +69,14 @@ pub fn Alarm.judge(edit self, bits: F64) -> (F64?, Verdict) {
   }
 
   (baseline, verdict)
+}
+
+// Whether its baseline, if it has one, is the median of a full history. Only a change of history
+// can make this false.
+pub spec fn Alarm.uses_whole_history(self) -> Bool {
+  if @baseline() is some(baseline) {
+    @remembered.size == @history and is_median(baseline, @remembered)
+  }
 }
 
 // The rules for one window, given the alarm as it was before and after.
