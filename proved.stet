@@ -157,6 +157,86 @@ spec fn alarms_hold<K: Owned>(reports: [Report<K>]) -> Bool {
   }
 }
 
+// Anything that can be done to a running watch, except relearning.
+pub type Step<K: Owned> = add(K, u64) | set_drop(DropBits) | set_history(History)
+
+inline fn take_step<K: Key + Copy + Owned>(edit watch: Watch<K>, step: Step<K>) -> Report<K>? {
+  match step {
+    :add(key, random_number) => return watch.add(key, random_number)
+    :set_drop(drop) => watch.set_drop(drop)
+    :set_history(history) => watch.set_history(history)
+  }
+
+  none
+}
+
+// Returns the reports of a new watch whose settings are changed at any points in its stream.
+fn reports_with_changes<K: Key + Copy + Owned>(
+  steps: [Step<K>],
+  capacity: Capacity,
+  window_size: WindowSize,
+  history: History,
+  drop: DropBits,
+) -> List<Report<K>> {
+  claim terminates
+  claim never panics except [logarithms.in_range]
+  claim never_learns_again(result)
+  claim alarms_hold(result)
+
+  var watch = Watch<K>.new(capacity, window_size, history, drop), reports = List<Report<K>>()
+  for at, step in steps {
+    invariant watch.reported() == reports.size <= at and watch.window().length <= at
+    invariant never_learns_again(reports)
+    invariant if reports.last() is some(last) and last.verdict != :learning {
+      not watch.is_learning()
+    }
+
+    invariant alarms_hold(reports)
+    invariant if reports.last() is some(last) and last.verdict is :lost | :still_lost {
+      last.baseline is not none and identical(watch.held_baseline(), last.baseline)
+    }
+
+    if take_step(edit watch, step) is some(report) { reports.push(report) }
+  }
+
+  reports
+}
+
+spec fn never_learns_again<K: Owned>(reports: [Report<K>]) -> Bool {
+  every at in 1..reports.size {
+    if reports[at].verdict == :learning { reports[at - 1].verdict == :learning }
+  }
+}
+
+// Gives the same keys to two copies of a watch, and only changes the settings of one.
+fn changes_leave_windows_alone<K: Key + Copy + Owned>(
+  watch: Watch<K>,
+  steps: [Step<K>],
+) -> ProofOnly<Bool> {
+  claim result
+
+  var changed = copy watch, unchanged = copy watch
+  spec var have_agreed = true
+  for step in steps {
+    invariant have_agreed and changed.has_windows_of(unchanged)
+
+    report = take_step(edit changed, step)
+    :add(key, random_number) = step else continue
+    expected = unchanged.add(key, random_number)
+    spec have_agreed = have_agreed and are_of_same_window(report, expected)
+  }
+
+  reading = changed.unfinished_reading()
+  expected_reading = unchanged.unfinished_reading()
+  proof_only(have_agreed and identical(reading, expected_reading))
+}
+
+spec fn are_of_same_window<K: Owned>(first: Report<K>?, second: Report<K>?) -> Bool {
+  first?.number == second?.number
+    and identical(first?.reading, second?.reading)
+    and identical(first?.dominant_key, second?.dominant_key)
+}
+
 // Gives the same keys to a new meter, and to a watch that's between windows, whatever it has seen.
 fn window_reads_as_new_meter<K: Key + Copy + Owned>(
   take watch: Watch<K>,
@@ -203,6 +283,8 @@ pub fn key_types(ints: [Int], texts: [Text], random_numbers: [u64], capacity: Ca
 pub fn watch_key_types(
   ints: [Int],
   texts: [Text],
+  int_steps: [Step<Int>],
+  text_steps: [Step<Text>],
   random_numbers: [u64],
   capacity: Capacity,
   window_size: WindowSize,
@@ -218,6 +300,10 @@ pub fn watch_key_types(
   _ = watch_of(texts, random_numbers, capacity, window_size, history, drop)
   _ = window_reads_as_new_meter(of_ints, ints, random_numbers, capacity, window_size, history)
   _ = window_reads_as_new_meter(of_texts, texts, random_numbers, capacity, window_size, history)
+  _ = reports_with_changes(int_steps, capacity, window_size, history, drop)
+  _ = reports_with_changes(text_steps, capacity, window_size, history, drop)
+  _ = changes_leave_windows_alone(of_ints, int_steps)
+  _ = changes_leave_windows_alone(of_texts, text_steps)
   _ = of_ints.unfinished_reading()
   _ = of_texts.unfinished_reading()
   of_ints.relearn()

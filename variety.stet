@@ -393,6 +393,13 @@ pub spec fn Watch.keeps_to(self, capacity: Int, window_size: Int, history: Int) 
     and @window_size == window_size
 }
 
+// Whether the two differ in nothing but how they judge their windows.
+pub spec fn Watch.has_windows_of(self, other: Watch<K>) -> Bool {
+  identical(@meter, other.meter)
+    and @window_size == other.window_size
+    and @finished_windows == other.finished_windows
+}
+
 // Whether its next report will say that it's learning.
 pub spec fn Watch.is_learning(self) -> Bool { @alarm.phase is :learning }
 
