@@ -103,7 +103,12 @@ the drop. For the hardest stream that's known, in windows of up to a million key
 For a smaller drop, use a larger capacity. A capacity of at least the window size makes every window
 exact. Your traffic also varies by itself, and more so in small windows, so see how far ordinary
 windows fall, and stay well above that. But keep the drop under your usual bits, since no window can
-fall further than its baseline. A drop of 1 is half as many equivalent keys, and 2 is a quarter.
+fall further than its baseline. A fall of 1 is half as many equivalent keys, and 2 is a quarter.
+
+**Set the drop a little under the fall that you want to catch,** such as 0.9 for a halving. A
+verdict follows from its report's own numbers, with no allowance for rounding. So six equally common
+keys going to three can be steady at a drop of 1: in windows of 60 keys, the fall comes to
+0.9999999999999998 bits.
 
 ## How a meter works
 A meter counts exactly until the distinct keys outnumber its capacity. Then it samples the stream's

@@ -54,6 +54,21 @@ test "a fall of exactly the drop is lost, and one of exactly half is still lost"
   ])
 }
 
+// Returns the fall from six equally common keys to three, and the verdict on it.
+fn halving(window_size: Int, drop: F64) -> (F64, Verdict) {
+  var watch = Watch<Char>.new(8, window_size, history: 1, drop)
+  _ = finish(edit watch, "abcdef".repeat(window_size / 6))
+  report = finish(edit watch, "abc".repeat(window_size / 3))
+  baseline = report.baseline else panic("one window fills the history")
+  (baseline - report.reading.bits, report.verdict)
+}
+
+test "a verdict makes no allowance for rounding" {
+  expect halving(window_size: 6, drop: 1.0) == (1.0, :lost)
+  expect halving(window_size: 60, drop: 1.0) == (0.9999999999999998, :steady)
+  expect halving(window_size: 60, drop: 0.9) == (0.9999999999999998, :lost)
+}
+
 test "an even history's baseline is the mean of the middle two" {
   expect_reports(history: 2, [
     Window { keys: "abcd", bits: 2.0, baseline: none, verdict: :learning },
