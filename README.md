@@ -69,18 +69,19 @@ demo/main.stet is a longer example, and `stet run demo/main.stet` runs it.
 | `Watch<K>.new(capacity, window_size, history, drop)` | Makes a watch. The first three have to be 1 or more, and `drop`, in bits, has to be finite and above zero. As with a meter's capacity, a bad constant doesn't compile and any other bad value panics, so check a setting from outside first, as in `DropBits.of(drop)`. |
 | `add(key, random_number)` | Adds the next key. If that's the last of a window, it returns a report, with the window's `number` (from 1), `reading`, `dominant_key`, `baseline` and `verdict`. Otherwise it returns none. |
 | `unfinished_reading()` | Returns the unfinished window's reading, or none while it's empty. |
-| `relearn()` | Accepts a permanent change, by ending any alarm and forgetting the remembered windows. The unfinished window and the numbering carry on. |
+| `set_drop(drop)`, `set_history(history)` | Changes that setting, and gives no report. Each takes the same values as `new`, and refuses others in the same way. |
+| `relearn()` | Accepts a permanent change, by ending any alarm and forgetting the remembered windows. The unfinished window, the numbering and the latest settings carry on. |
 
-A watch remembers the bits of `history` windows, and their median is the baseline. With an even
-history, that's the mean of the middle two. A window's fall is the baseline minus its bits.
+A watch remembers the bits of up to `history` windows, and their median is the baseline. With an
+even number, that's the mean of the middle two. A window's fall is the baseline minus its bits.
 
 | Verdict | When | The window is |
 |-|-|-|
-| `:learning` | Fewer than `history` windows are remembered, so there's no baseline. | remembered |
-| `:steady` | No alarm is on, and the fall is less than the drop. That includes a rise. | remembered in place of the oldest |
+| `:learning` | It hasn't yet remembered `history` windows, so there's no baseline. | remembered |
+| `:steady` | No alarm is on, and the fall is less than the drop. That includes a rise. | remembered, in place of the oldest if the history is full |
 | `:lost` | No alarm is on, and the fall is the drop or more. This starts an alarm. | not remembered |
 | `:still_lost` | An alarm is on, and the fall is half the drop or more. | not remembered |
-| `:recovered` | An alarm is on, and the fall is less than half the drop. This ends it. | remembered in place of the oldest |
+| `:recovered` | An alarm is on, and the fall is less than half the drop. This ends it. | remembered, in place of the oldest if the history is full |
 
 **A slow decline raises no alarm.** Each window that falls by less than the drop is remembered, so
 the baseline follows it down, even to zero. To catch that, also compare each report's bits with a
@@ -90,6 +91,22 @@ learning is learned as normal.
 
 The last key of a window takes longer to add, since the watch reads the window and sorts the
 remembered bits. That sort takes about 0.25 ms at a history of 10,000.
+
+### Changing the drop or the history
+You can change either on a running watch, even partway through a window. The capacity and the window
+size stay fixed.
+
+```stet
+watch.set_drop(0.9)  // The next report catches a smaller fall.
+watch.set_history(60)  // It goes on judging while it fills the longer history.
+```
+- A new drop is used from the next report on. During an alarm, it decides what counts as a recovery.
+- A shorter history keeps the newest of the remembered windows, and forgets the rest for good. A
+  watch that's learning finishes as soon as it remembers as many windows as its history.
+- A longer history keeps them all, and later windows are remembered beside them until it's full. A
+  watch that has finished learning doesn't start again, and judges by the windows that it has.
+- **An alarm keeps its baseline until it ends,** even if a shorter history forgets the windows that
+  it came from. To accept the loss, call `relearn()`.
 
 ### Choosing a drop
 **Use a drop of at least eight times an estimate's typical error,** which is under Choosing a
@@ -158,10 +175,17 @@ And of a watch, with any settings:
   numbers.
 - Each baseline and verdict, and what's then remembered, follows the rules under Watching for a
   loss. A window with at least the baseline's bits is never lost or still lost.
-- During an alarm, adding keys never moves the baseline, and only a recovery ends the alarm.
-  Relearning ends it and forgets the remembered windows, and changes nothing else.
+- During an alarm, neither adding keys nor changing a setting moves the baseline, and only a
+  recovery ends the alarm. Relearning ends it and forgets the remembered windows, and changes
+  nothing else.
+- Each change of a setting follows the rules under Changing the drop or the history. It never
+  changes a window's number, reading or dominant key, including the unfinished window's. Giving a
+  setting the value that it already has changes nothing.
+- A watch that has finished learning only learns again if it's told to relearn.
+- If its history is never changed, each baseline is the median of that many windows.
 - It never holds more keys than its capacity, or remembers more windows than its history.
-- `add` always finishes, and a watch that's given a stream only panics if that same check fails.
+- `add` and a change always finish. A watch that's given a stream, with any valid changes on the
+  way, only panics if that same check fails.
 
 The proofs assume the claims of Stet's own libraries, and that memory doesn't run out. Apart from
 one repeated key, they don't say that a reading is the right number.
@@ -183,7 +207,7 @@ one repeated key, they don't say that a reading is the right number.
   which that key came last, it was missed once.
 - That the drops under Choosing a drop raise no false alarm on the hardest known stream, and let a
   real one end, in 1,000 windows of 10,000 keys and 40 windows of a million.
-- That a watch's settings are refused when they're out of range.
+- That a watch's settings are refused when they're out of range, whether it's new or running.
 - That a meter of capacity 2 keeps a sample beside a dominant key.
 - That every bit of a random number affects the sample.
 - That the same keys and random numbers give the same readings, whether or not others were taken on
