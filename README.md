@@ -184,8 +184,9 @@ And of a watch, with any settings:
 - A watch that has finished learning only learns again if it's told to relearn.
 - If its history is never changed, each baseline is the median of that many windows.
 - It never holds more keys than its capacity, or remembers more windows than its history.
-- `add` and a change always finish. A watch that's given a stream, with any valid changes on the
-  way, only panics if that same check fails.
+- `add` always finishes, and a watch that's given a stream with no changes only panics if that same
+  check fails. A change to a valid setting always finishes, and neither it nor the judging of a
+  later window panics.
 
 The proofs assume the claims of Stet's own libraries, and that memory doesn't run out. Apart from
 one repeated key, they don't say that a reading is the right number.
