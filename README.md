@@ -160,14 +160,13 @@ For every stream that a list can hold, any capacity and any random numbers, with
 type of key:
 - A meter is labeled exact for just as long as the distinct keys fit. Until then it gives each key's
   true count, and after that it gives none.
-- It never holds more keys than its capacity, and `add` never leaves it empty.
-- It never counts a key more often than it was added, even in a sample. While a key's count is over
-  half of the stream, that count loses nothing and misses nothing.
+- It never holds more keys than its capacity, and holds at least one once any has been added.
+- It never counts a key more often than it was added, even in a sample. While a key's count stays
+  over half of the stream, it's never lowered, and each new repeat is added to it.
 - A stream of one repeated key always reads exactly zero bits and one equivalent key.
 - A key with half of the stream or less is never named as dominant, and a named key's count is never
   too high. While the distinct keys fit, a key with more is always named, with its true count.
-- A meter's `add` and `reading` always finish, and only an empty stream has no reading. The formula
-  never gives NaN, and nothing panics unless the first check below fails.
+- Only an empty stream has no reading, and a reading is never NaN.
 
 And of a watch, with any settings:
 - Only the last key of each window gives a report, and reports are numbered from 1. Each has the
@@ -175,21 +174,26 @@ And of a watch, with any settings:
   numbers.
 - Each baseline and verdict, and what's then remembered, follows the rules under Watching for a
   loss. A window with at least the baseline's bits is never lost or still lost.
-- During an alarm, neither adding keys nor changing a setting moves the baseline, and only a
-  recovery ends the alarm. Relearning ends it and forgets the remembered windows, and changes
-  nothing else.
+- During an alarm, neither adding keys nor changing a setting moves the baseline. Only a recovery or
+  relearning ends the alarm. But a recovery is judged by the latest drop, so a larger drop can end
+  an alarm while the loss goes on.
+- Relearning ends any alarm and forgets the remembered windows, and changes nothing else.
 - Each change of a setting follows the rules under Changing the drop or the history. It never
   changes a window's number, reading or dominant key, including the unfinished window's. Giving a
   setting the value that it already has changes nothing.
 - A watch that has finished learning only learns again if it's told to relearn.
 - If its history is never changed, each baseline is the median of that many windows.
 - It never holds more keys than its capacity, or remembers more windows than its history.
-- `add` always finishes, and a watch that's given a stream with no changes only panics if that same
-  check fails. A change to a valid setting always finishes, and neither it nor the judging of a
-  later window panics.
 
-The proofs assume the claims of Stet's own libraries, and that memory doesn't run out. Apart from
-one repeated key, they don't say that a reading is the right number.
+And of both:
+- Adding a key, taking a reading and changing a setting to a valid value always finish.
+- None of those panics, unless Stet's standard library gives a wrong logarithm or power (see below).
+  Once a watch's settings have been changed, that's proved for reading and judging its windows, but
+  not for the rest of `add`, such as counting the keys and windows.
+
+Apart from one repeated key, the proofs don't say that a reading is the right number, even one
+that's labeled exact. They assume the claims of Stet's own libraries, and that memory doesn't run
+out.
 
 **Checked as a reading is made,** since the prover can't follow logarithms:
 - That each logarithm and power from Stet's standard library is in its range, or else it panics. The
