@@ -45,3 +45,47 @@ Earlier tickets accepted the following, which are as the README describes:
   then 993,000 of another are 0.06 bits. The typical error was 2.7 bits, and the worst was 19.8.
 - A slow decline from 2 bits to 0 raised no alarm, and a loss during learning became the baseline.
 - Six equally common keys going to three, in windows of 60, is steady at a drop of 1.
+
+## 2027-01-08, second review, at 8c83c23
+**No bug was found.** This looked where the review above didn't, and its gaps still stand.
+
+### What was tried
+All of it was done from separate programs that added the package with `stet add`.
+- 74 searches for the stream with the worst error, which varied its phases, their mix of keys and
+  their order, at capacities of 1 to 256 and lengths of 4 to a million. The worst typical error was
+  93% of the README's limit, at capacity 1. From capacity 64, the worst was 0.66 bits.
+- `stet release` of three callers, one under `must only panic explicitly` with a tuple as its key.
+  A released caller still refused bad settings, including NaN, infinity and -0.
+- 100 watches of text, built natively, as JavaScript and as Wasm. Their reports were identical.
+- One stream as 14 kinds of key, including Decimals, arrays, Frozen, Box, times, the extreme Ints
+  and texts of only NULs. Their reports were identical. A float key doesn't compile.
+- Keys that could defeat a hash, such as multiples of 2^43 and long texts that only differ in the
+  middle. A million took under a second, at capacities of 1,024 and 500,000.
+- 5 billion nearly constant keys, exact and sampled. Both readings were right to 14 digits.
+- Memory, with 200-byte keys and changes of history. It was 14 MB at both 300,000 keys and 30
+  million.
+- Random numbers from a clock, a hash of the position, SplitMix64 and the meter's own generator.
+  Only a counter made to cancel that generator's step did harm (1.5 bits out, against 0.43). No
+  caller would pass it by chance.
+
+### More known gaps, for the owner to decide
+Each follows from the documented rules, but could hurt a user. Letters are keys, as above.
+
+6. **A short rise in variety can start an alarm that ordinary traffic never ends, and that hides a
+   real loss.** History 3, drop 0.9. After three windows of aabb, abcd and abcd are steady. The
+   usual aabb is then lost against 2, and stays so. A real collapse to aaaa is only `:still_lost`.
+   With the README's settings and 500 equally common keys, three windows in which 30% of the keys
+   were one-offs, as from a crawler, did the same. The alarm lasted from window 14 to the run's end
+   at 1,000. Window 900 was all one key, and wasn't `:lost`, which is all that the README's program
+   looks for. Only `relearn` or a larger drop gets out of it. Should the README warn of this, as it
+   does of a slow decline?
+7. **With a history of 1, a mere change of keys is such a rise.** Drop 0.9. In aabb, abcd, ccdd and
+   ccdd, two keys give way to two others partway through window 2. Windows 3 and 4 are lost and
+   still lost against 2, though they have window 1's variety. Calling `relearn` at the change
+   doesn't help, since the unfinished window carries on. With a history of 3, that relearning
+   raised no alarm.
+8. **A watch can't be saved, so a restart during a loss makes it normal.** A caller's record that
+   holds a watch can't be `Bytes`, and there's no call to give a new watch its baseline. History 3,
+   drop 0.9. After three windows of abcd, aaaa is lost. A new watch, given the aaaa that follow,
+   learns them and is steady against 0. Restarts are likeliest during trouble. Should a watch's
+   remembered windows and alarm be savable?
