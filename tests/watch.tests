@@ -5,7 +5,9 @@ import sim
 import tasks
 import variety { DominantKey, Reading, Report, Verdict, Watch }
 
-fn watch_of(history: Int) -> Watch<Char> { Watch<Char>.new(8, window_size: 4, history, drop: 1.0) }
+fn watch_of(history: Int, drop: F64 = 1.0) -> Watch<Char> {
+  Watch<Char>.new(8, window_size: 4, history, drop)
+}
 
 fn add_unfinished(edit watch: Watch<Char>, keys: Str) {
   for key in keys.chars { expect watch.add(key, 0) is none }
@@ -181,10 +183,68 @@ fn expect_window(edit watch: Watch<Char>, keys: Str, verdict: Verdict, against: 
 }
 
 // Returns a watch whose reports on these windows all said that it was learning.
-fn watch_after(history: Int, windows: Str) -> Watch<Char> {
-  var watch = watch_of(history)
+fn watch_after(history: Int, windows: Str, drop: F64 = 1.0) -> Watch<Char> {
+  var watch = watch_of(history, drop)
   for keys in windows.words() { expect_window(edit watch, keys, :learning) }
   watch
+}
+
+test "each collapse during an alarm is lost, and one recovery ends them all" {
+  var watch = watch_after(history: 3, "aabb aabb aabb", drop: 0.9)
+  for _ in 0..2 { expect_window(edit watch, "abcd", :steady, against: 1.0) }
+  expect_window(edit watch, "aabb", :lost, against: 2.0)
+  expect_window(edit watch, "aabb", :still_lost, against: 2.0)
+  expect_window(edit watch, "aaaa", :lost, against: 2.0)
+  expect_window(edit watch, "aaaa", :still_lost, against: 2.0)
+  expect_window(edit watch, "aabb", :still_lost, against: 2.0)
+  expect_window(edit watch, "aaaa", :lost, against: 2.0)
+  expect_window(edit watch, "abcd", :recovered, against: 2.0)
+  expect_window(edit watch, "abcd", :steady, against: 2.0)
+}
+
+test "a further loss of exactly the drop is lost again" {
+  var watch = watch_after(history: 1, "abcd")
+  for keys in ["aabb", "aaaa"] { expect_window(edit watch, keys, :lost, against: 2.0) }
+}
+
+test "a further loss in steps under the drop is only still lost" {
+  var watch = watch_after(history: 1, "abcd")
+  expect_window(edit watch, "aabb", :lost, against: 2.0)
+  for keys in ["aaab", "aaaa"] { expect_window(edit watch, keys, :still_lost, against: 2.0) }
+}
+
+// Returns the verdicts on 30 windows of 500 keys. A crawler adds keys that never recur to windows
+// 11 to 13, and window 25 is all one key.
+fn verdicts_with_crawler(history: Int) -> List<Verdict> {
+  var watch = Watch<Int>.new(1024, window_size: 10_000, history, drop: 1.0)
+  var rng = random.new(2027), verdicts = List<Verdict>()
+  for window in 1..=30 {
+    for at in 0..10_000 {
+      is_crawler = 11 <= window <= 13 and at < 3000
+      key = if is_crawler { window * 10_000 + at } else if window == 25 { 0 } else { at % 500 }
+      if watch.add(key, rng.next()) is some(report) { verdicts.push(report.verdict) }
+    }
+  }
+
+  verdicts
+}
+
+test "an alarm that a crawler caused doesn't hide a collapse" {
+  expect verdicts_with_crawler(history: 5) == List.filled_by(30, at => match at + 1 {
+    1..=5 => Verdict.learning
+    6..=13 => :steady
+    14 | 25 => :lost
+    else => :still_lost
+  })
+}
+
+test "a history over twice as long as a crawler's visit only reports the collapse" {
+  expect verdicts_with_crawler(history: 7) == List.filled_by(30, at => match at + 1 {
+    1..=7 => Verdict.learning
+    25 => :lost
+    26 => :recovered
+    else => :steady
+  })
 }
 
 test "a smaller drop is used for the window that's unfinished" {
