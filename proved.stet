@@ -210,6 +210,38 @@ spec fn never_learns_again<K: Owned>(reports: [Report<K>]) -> Bool {
   }
 }
 
+// Takes any steps on a watch that has no alarm on, such as one that's new or has just relearned. It
+// judges each report during an alarm by what a user knows: the earlier reports, and the drops.
+fn alarms_report_truly<K: Key + Copy + Owned>(
+  take watch: Watch<K>,
+  drop: DropBits,
+  steps: [Step<K>],
+) -> ProofOnly<Bool> {
+  proved require watch.held_baseline() is none
+
+  claim result
+
+  watch.set_drop(drop)
+  var latest_drop = drop, is_on = false, last_bits = 0.0
+  spec var are_true = true
+  for step in steps {
+    invariant are_true
+
+    if step is :set_drop(changed) { latest_drop = changed }
+    report = take_step(edit watch, step) else continue
+    if is_on {
+      // An alarm hides no collapse, and repeats `:lost` for nothing less.
+      spec has_collapsed = last_bits - report.reading.bits >= latest_drop
+      spec are_true = are_true and (report.verdict == :lost) == has_collapsed
+    }
+
+    is_on = report.verdict is :lost | :still_lost
+    last_bits = report.reading.bits
+  }
+
+  proof_only(are_true)
+}
+
 // Gives the same keys to two copies of a watch, and only changes the settings of one.
 fn changes_leave_windows_alone<K: Key + Copy + Owned>(
   watch: Watch<K>,
@@ -310,6 +342,8 @@ pub fn watch_key_types(
   _ = of_texts.unfinished_reading()
   of_ints.relearn()
   of_texts.relearn()
+  _ = alarms_report_truly(of_ints, drop, int_steps)
+  _ = alarms_report_truly(of_texts, drop, text_steps)
   of_ints.set_drop(drop)
   of_texts.set_drop(drop)
   of_ints.set_history(history)

@@ -57,6 +57,7 @@ fn Model.baseline(self) -> F64? {
 fn Model.verdict(self, bits: F64) -> Verdict {
   baseline = @baseline() else return :learning
   if @reports.last() is some(last) and is_alarming(last) {
+    if last.reading.bits - bits >= @settings.drop { return :lost }
     if baseline - bits < @settings.drop / 2.0 { :recovered } else { :still_lost }
   } else {
     if baseline - bits >= @settings.drop { :lost } else { :steady }
