@@ -30,7 +30,9 @@
     including the unfinished window's.
 12. A watch that has finished learning only learns again when I tell it to relearn.
 13. Giving a setting the value that it already has changes nothing.
-14. A verdict follows from its report's own numbers, with no allowance for rounding.
+14. A verdict follows from the reported numbers, with no allowance for rounding: its own report's,
+    and during an alarm, the bits of the report before it.
+15. During an alarm, a window that's the latest drop or more below the one before it is always lost.
 
 ## Other rules
 - An empty stream has no reading, since zero would look like a total loss of variety.

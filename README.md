@@ -80,8 +80,9 @@ even number, that's the mean of the middle two. A window's fall is the baseline 
 | `:learning` | It hasn't yet remembered `history` windows, so there's no baseline. | remembered |
 | `:steady` | No alarm is on, and the fall is less than the drop. That includes a rise. | remembered, in place of the oldest if the history is full |
 | `:lost` | No alarm is on, and the fall is the drop or more. This starts an alarm. | not remembered |
-| `:still_lost` | An alarm is on, and the fall is half the drop or more. | not remembered |
-| `:recovered` | An alarm is on, and the fall is less than half the drop. This ends it. | remembered, in place of the oldest if the history is full |
+| `:lost` again | An alarm is on, and the window's bits are the drop or more below those of the window just before it. It's the same alarm, with the same baseline. | not remembered |
+| `:still_lost` | An alarm is on, and the window is neither lost again nor recovered. | not remembered |
+| `:recovered` | An alarm is on, and the fall is less than half the drop. This ends it, however many windows were lost. | remembered, in place of the oldest if the history is full |
 
 **A slow decline raises no alarm.** Each window that falls by less than the drop is remembered, so
 the baseline follows it down, even to zero. To catch that, also compare each report's bits with a
@@ -123,7 +124,7 @@ windows fall, and stay well above that. But keep the drop under your usual bits,
 fall further than its baseline. A fall of 1 is half as many equivalent keys, and 2 is a quarter.
 
 **Set the drop a little under the fall that you want to catch,** such as 0.9 for a halving. A
-verdict follows from its report's own numbers, with no allowance for rounding. So six equally common
+verdict follows from the reported numbers, with no allowance for rounding. So six equally common
 keys going to three can be steady at a drop of 1: in windows of 60 keys, the fall comes to
 0.9999999999999998 bits.
 
@@ -177,6 +178,8 @@ And of a watch, with any settings:
 - During an alarm, neither adding keys nor changing a setting moves the baseline. Only a recovery or
   relearning ends the alarm. But a recovery is judged by the latest drop, so a larger drop can end
   an alarm while the loss goes on.
+- During an alarm, a window is lost again just when it's the latest drop or more below the one
+  before it, however the settings are changed.
 - Relearning ends any alarm and forgets the remembered windows, and changes nothing else.
 - Each change of a setting follows the rules under Changing the drop or the history. It never
   changes a window's number, reading or dominant key, including the unfinished window's. Giving a

@@ -147,12 +147,12 @@ spec fn are_numbered_windows<K: Owned>(reports: [Report<K>], window_size: Int) -
 }
 
 // A loss never becomes normal by itself: the next window is judged against the same baseline, and
-// either is still lost or has recovered.
+// is lost again, still lost or recovered.
 spec fn alarms_hold<K: Owned>(reports: [Report<K>]) -> Bool {
   every at in 1..reports.size {
     if reports[at - 1].verdict is :lost | :still_lost {
       identical(reports[at].baseline, reports[at - 1].baseline)
-        and reports[at].verdict is :still_lost | :recovered
+        and reports[at].verdict is :lost | :still_lost | :recovered
     }
   }
 }
@@ -225,7 +225,8 @@ fn alarms_report_truly<K: Key + Copy + Owned>(
   var latest_drop = drop, is_on = false, last_bits = 0.0
   spec var are_true = true
   for step in steps {
-    invariant are_true
+    invariant are_true and identical(watch.latest_drop(), latest_drop)
+    invariant identical(watch.held_bits(), if is_on { some(last_bits) } else { none })
 
     if step is :set_drop(changed) { latest_drop = changed }
     report = take_step(edit watch, step) else continue

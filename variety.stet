@@ -272,6 +272,7 @@ pub type Watch<K: Key + Copy + Owned> {
 
 // The baseline is the median bits of the last `history` windows that weren't lost. A window that's
 // `drop` bits or more below it starts an alarm, and one that's less than half as far below ends it.
+// Until then, a window that's `drop` bits or more below the one before it is lost again.
 pub fn Watch.new(
   capacity: Capacity,
   window_size: WindowSize,
@@ -366,8 +367,9 @@ pub fn Watch.set_history(edit self, history: History) {
   claim @is_learning() == ((old self).is_learning() and old @alarm.remembered.size < history)
   claim if history == old @alarm.history { identical(self, old self) }
 
-  // It never starts an alarm, ends one or moves its baseline.
+  // It never starts an alarm, ends one or changes what it holds, such as its baseline.
   claim identical(@held_baseline(), (old self).held_baseline())
+  claim if (old @alarm).is_on() { identical(@alarm.phase, old @alarm.phase) }
 
   @alarm.set_history(history)
 }
@@ -400,12 +402,20 @@ pub spec fn Watch.has_windows_of(self, other: Watch<K>) -> Bool {
     and @finished_windows == other.finished_windows
 }
 
+// The drop that its next report will use.
+pub spec fn Watch.latest_drop(self) -> F64 { @alarm.drop }
+
 // Whether its next report will say that it's learning.
 pub spec fn Watch.is_learning(self) -> Bool { @alarm.phase is :learning }
 
 // The baseline that an alarm is holding, or none if no alarm is on.
 pub spec fn Watch.held_baseline(self) -> F64? {
   if @alarm.is_on() { @alarm.baseline() } else { none }
+}
+
+// The bits of an alarm's latest window, or none if no alarm is on.
+pub spec fn Watch.held_bits(self) -> F64? {
+  if @alarm.phase is :holding(loss) { loss.last_bits } else { none }
 }
 
 // A claim can't call a method that edits, so this gives it the meter that `add` would leave.

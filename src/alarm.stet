@@ -8,8 +8,15 @@ pub type DropBits = F64 where it.is_finite() and it > 0.0
 
 pub type Verdict = learning | steady | lost | still_lost | recovered
 
-// While an alarm is on, it holds the baseline that the first lost window was judged against.
-pub type Phase = learning | watching | holding(F64)
+// What an alarm holds while it's on.
+pub data Loss {
+  // What the first lost window was judged against.
+  baseline: F64,
+  // The bits of the latest window.
+  last_bits: F64,
+}
+
+pub type Phase = learning | watching | holding(Loss)
 
 pub type Alarm {
   pub readonly history: History,
@@ -21,7 +28,7 @@ pub type Alarm {
   // However many windows there have been, no more are remembered than the history.
   claim @remembered.size <= @history
   claim if @phase is :learning { @remembered.size < @history } else { @remembered.size >= 1 }
-  claim if @phase is :holding(held) { 0.0 <= held <= 64.0 }
+  claim if @phase is :holding(loss) { 0.0 <= loss.last_bits <= loss.baseline <= 64.0 }
   claim every bits in @remembered { 0.0 <= bits <= 64.0 }
 
 pub fn Alarm.new(history: History, drop: DropBits) -> Alarm {
@@ -39,7 +46,7 @@ pub fn Alarm.baseline(self) -> F64? {
   match @phase {
     :learning => none
     :watching => median(@remembered)
-    :holding(held) => held
+    :holding(loss) => loss.baseline
   }
 }
 
@@ -57,11 +64,15 @@ pub fn Alarm.judge(edit self, bits: F64) -> (F64?, Verdict) {
     return (none, :learning)
   }
 
-  verdict = verdict_on(baseline - bits, @drop, @is_on())
+  verdict = if @phase is :holding(loss) {
+    loss.verdict_on(bits, @drop)
+  } else {
+    verdict_on(baseline - bits, @drop)
+  }
 
   // If a lost window were remembered, a long loss would become the baseline.
   if verdict is :lost | :still_lost {
-    @phase = :holding(baseline)
+    @phase = :holding(Loss { baseline, last_bits: bits })
   } else {
     @phase = :watching
     if @remembered.size == @history { @remembered.remove(0) }
@@ -87,14 +98,12 @@ pub spec fn judged(
   baseline: F64?,
   verdict: Verdict,
 ) -> Bool {
-  is_earned = if baseline is some(normal) {
-    match verdict {
-      :learning => false
-      :steady => not before.is_on() and normal - bits < before.drop
-      :lost => not before.is_on() and normal - bits >= before.drop
-      :recovered => before.is_on() and 2.0 * (normal - bits) < before.drop
-      :still_lost => before.is_on() and 2.0 * (normal - bits) >= before.drop
-    }
+  is_earned = if before.phase is :holding(loss) {
+    verdict is :lost | :still_lost | :recovered
+      and (verdict == :lost) == (loss.last_bits - bits >= before.drop)
+      and (verdict == :recovered) == (2.0 * (loss.baseline - bits) < before.drop)
+  } else if baseline is some(normal) {
+    verdict is :steady | :lost and (verdict == :lost) == (normal - bits >= before.drop)
   } else {
     verdict == :learning
   }
@@ -112,6 +121,7 @@ pub spec fn judged(
     and (after.phase is :learning)
       == (verdict == :learning and after.remembered.size < before.history)
     and (if after.is_on() { identical(after.baseline(), baseline) })
+    and (if after.phase is :holding(loss) { identical(loss.last_bits, bits) })
     and after.is_on() == (verdict == :lost or verdict == :still_lost)
     and after.history == before.history
     and after.drop == before.drop
@@ -132,13 +142,17 @@ pub fn Alarm.relearn(edit self) {
   @phase = :learning
 }
 
-fn verdict_on(fall: F64, drop: DropBits, is_on: Bool) -> Verdict {
-  if not is_on {
-    return if fall >= drop { :lost } else { :steady }
-  }
+// Judges a window while no alarm is on.
+fn verdict_on(fall: F64, drop: DropBits) -> Verdict {
+  if fall >= drop { :lost } else { :steady }
+}
+
+// Judges a window during an alarm.
+fn Loss.verdict_on(self, bits: F64, drop: DropBits) -> Verdict {
+  if @last_bits - bits >= drop { return :lost }
 
   // Doubling the fall is exact, where halving the very smallest drops would round.
-  if 2.0 * fall < drop { :recovered } else { :still_lost }
+  if 2.0 * (@baseline - bits) < drop { :recovered } else { :still_lost }
 }
 
 fn median(values: [F64]) -> F64 {

@@ -5,19 +5,28 @@ expect median([9.0, 1.0, 0.0, 2.0]) == 1.5
 expect median([2.0, 2.0, 7.0, 0.0, 2.0]) == 2.0
 
 test verdict_on {
-  -5.0, 1.0, false => :steady
-  0.99, 1.0, false => :steady
-  1.0, 1.0, false  => :lost
-  5.0, 1.0, true   => :still_lost
-  0.5, 1.0, true   => :still_lost
-  0.49, 1.0, true  => :recovered
-  -5.0, 1.0, true  => :recovered
+  -5.0, 1.0 => :steady
+  0.99, 1.0 => :steady
+  1.0, 1.0  => :lost
+}
+
+fn verdict_in_alarm(last_bits: F64, bits: F64, drop: DropBits) -> Verdict {
+  Loss { baseline: 5.0, last_bits }.verdict_on(bits, drop)
+}
+
+test verdict_in_alarm {
+  0.0, 0.0, 1.0  => :still_lost
+  0.0, 4.5, 1.0  => :still_lost
+  0.0, 4.51, 1.0 => :recovered
+  0.0, 10.0, 1.0 => :recovered
+  3.0, 2.01, 1.0 => :still_lost
+  3.0, 2.0, 1.0  => :lost
 }
 
 test "a return to the baseline is a recovery, however small or large the drop" {
   drop = each(F64(0).nextafter(1.0), F64.max_value())
-  expect verdict_on(0.0, drop, is_on: false) == :steady
-  expect verdict_on(0.0, drop, is_on: true) == :recovered
+  expect verdict_on(0.0, drop) == :steady
+  expect verdict_in_alarm(last_bits: 0.0, bits: 5.0, drop) == :recovered
 }
 
 test "a window is remembered in place of the oldest, unless it's lost" {

@@ -207,6 +207,16 @@ test "a further loss of exactly the drop is lost again" {
   for keys in ["aabb", "aaaa"] { expect_window(edit watch, keys, :lost, against: 2.0) }
 }
 
+test "a further loss makes no allowance for rounding" {
+  (drop, verdict) = each((1.0, Verdict.still_lost), (0.9, Verdict.lost))
+  var watch = Watch<Char>.new(30, window_size: 60, history: 1, drop)
+  expect finish(edit watch, "abcdefghijklmnopqrst".repeat(3)).verdict == :learning
+  six_keys = finish(edit watch, "abcdef".repeat(10))
+  three_keys = finish(edit watch, "abc".repeat(20))
+  expect six_keys.reading.bits - three_keys.reading.bits == 0.9999999999999998
+  expect six_keys.verdict == :lost and three_keys.verdict == verdict
+}
+
 test "a further loss in steps under the drop is only still lost" {
   var watch = watch_after(history: 1, "abcd")
   expect_window(edit watch, "aabb", :lost, against: 2.0)
