@@ -222,7 +222,7 @@ fn alarms_report_truly<K: Key + Copy + Owned>(
   claim result
 
   watch.set_drop(drop)
-  var latest_drop = drop, is_on = false, last_bits = 0.0
+  var latest_drop = drop, starting_drop = drop, is_on = false, last_bits = 0.0
   spec var are_true = true
   for step in steps {
     invariant are_true and identical(watch.latest_drop(), latest_drop)
@@ -234,6 +234,15 @@ fn alarms_report_truly<K: Key + Copy + Owned>(
       // An alarm hides no collapse, and repeats `:lost` for nothing less.
       spec has_collapsed = last_bits - report.reading.bits >= latest_drop
       spec are_true = are_true and (report.verdict == :lost) == has_collapsed
+
+      // It only ends when the variety is back by both drops' measure, and then it always does.
+      spec is_back = report.baseline is some(baseline)
+        and 2.0 * (baseline - report.reading.bits) < starting_drop
+        and 2.0 * (baseline - report.reading.bits) < latest_drop
+      spec are_true = are_true and (watch.held_baseline() is none) == is_back
+      spec are_true = are_true and (report.verdict == :recovered) == is_back
+    } else {
+      starting_drop = latest_drop
     }
 
     is_on = report.verdict is :lost | :still_lost

@@ -11,6 +11,8 @@ type Model {
   windows: Int = 0,
   // Every report since it last relearned.
   reports: List<Report<Int>> = [],
+  // The drop at the time of each of those.
+  drops: List<F64> = [],
   // How many of those were already forgotten when the history last changed.
   forgotten: Int = 0,
   // Whether it had finished learning by then.
@@ -54,11 +56,19 @@ fn Model.baseline(self) -> F64? {
   bits.sum() / F64(bits.size)
 }
 
+// An alarm starts at the first report after the last normal one.
+fn Model.starting_drop(self) -> F64 {
+  last_normal = @reports.find_last_where(report => not is_alarming(report))
+    else panic("a watch learns before any alarm")
+  @drops[last_normal + 1]
+}
+
 fn Model.verdict(self, bits: F64) -> Verdict {
   baseline = @baseline() else return :learning
   if @reports.last() is some(last) and is_alarming(last) {
     if last.reading.bits - bits >= @settings.drop { return :lost }
-    if baseline - bits < @settings.drop / 2.0 { :recovered } else { :still_lost }
+    smaller_drop = min(@starting_drop(), @settings.drop)
+    if baseline - bits < smaller_drop / 2.0 { :recovered } else { :still_lost }
   } else {
     if baseline - bits >= @settings.drop { :lost } else { :steady }
   }
@@ -81,6 +91,7 @@ fn Model.add(edit self, key: Int, random_number: u64) -> Report<Int>? {
 
   @unfinished.clear()
   @reports.push(report)
+  @drops.push(@settings.drop)
   report
 }
 
@@ -103,7 +114,7 @@ fn expect_agreement(settings: Settings, steps: [Step]) -> Set<Verdict> {
       :read => expect watch.unfinished_reading() == model.meter().reading()
       :relearn => {
         watch.relearn()
-        model = Model { ..model, reports: [], forgotten: 0, had_learned: false }
+        model = Model { ..model, reports: [], drops: [], forgotten: 0, had_learned: false }
       }
       :set_history(windows) => {
         watch.set_history(windows)
