@@ -33,6 +33,8 @@
 14. A verdict follows from the reported numbers, with no allowance for rounding: its own report's,
     and during an alarm, the bits of the report before it.
 15. During an alarm, a window that's the latest drop or more below the one before it is always lost.
+16. However I change the settings, an alarm only ends when I relearn, or when a window's fall is
+    less than half the drop that started it.
 
 ## Other rules
 - An empty stream has no reading, since zero would look like a total loss of variety.

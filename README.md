@@ -82,7 +82,7 @@ even number, that's the mean of the middle two. A window's fall is the baseline 
 | `:lost` | No alarm is on, and the fall is the drop or more. This starts an alarm. | not remembered |
 | `:lost` again | An alarm is on, and the window's bits are the drop or more below those of the window just before it. It's the same alarm, with the same baseline. | not remembered |
 | `:still_lost` | An alarm is on, and the window is neither lost again nor recovered. | not remembered |
-| `:recovered` | An alarm is on, and the fall is less than half the drop. This ends it, however many windows were lost. | remembered, in place of the oldest if the history is full |
+| `:recovered` | An alarm is on, and the fall is less than half the smaller of two drops: the one that started the alarm, and the latest. This ends it, however many windows were lost. | remembered, in place of the oldest if the history is full |
 
 **A slow decline raises no alarm.** Each window that falls by less than the drop is remembered, so
 the baseline follows it down, even to zero. To catch that, also compare each report's bits with a
@@ -101,7 +101,9 @@ size stay fixed.
 watch.set_drop(0.9)  // The next report catches a smaller fall.
 watch.set_history(60)  // It goes on judging while it fills the longer history.
 ```
-- A new drop is used from the next report on. During an alarm, it decides what counts as a recovery.
+- A new drop is used from the next report on. But **a recovery always has to come within half the
+  drop that started the alarm,** however large the latest is. Being lost again doesn't change which
+  drop started it. Once a recovery or relearning ends the alarm, only the latest drop counts.
 - A shorter history keeps the newest of the remembered windows, and forgets the rest for good. A
   watch that's learning finishes as soon as it remembers as many windows as its history.
 - A longer history keeps them all, and later windows are remembered beside them until it's full. A
@@ -176,8 +178,8 @@ And of a watch, with any settings:
 - Each baseline and verdict, and what's then remembered, follows the rules under Watching for a
   loss. A window with at least the baseline's bits is never lost or still lost.
 - During an alarm, neither adding keys nor changing a setting moves the baseline. Only a recovery or
-  relearning ends the alarm. But a recovery is judged by the latest drop, so a larger drop can end
-  an alarm while the loss goes on.
+  relearning ends the alarm. However the settings are changed, a window recovers just when its fall
+  is less than half of both the drop that started the alarm and the latest.
 - During an alarm, a window is lost again just when it's the latest drop or more below the one
   before it, however the settings are changed.
 - Relearning ends any alarm and forgets the remembered windows, and changes nothing else.

@@ -227,6 +227,7 @@ fn alarms_report_truly<K: Key + Copy + Owned>(
   for step in steps {
     invariant are_true and identical(watch.latest_drop(), latest_drop)
     invariant identical(watch.held_bits(), if is_on { some(last_bits) } else { none })
+    invariant if is_on { identical(watch.held_drop(), some(starting_drop)) }
 
     if step is :set_drop(changed) { latest_drop = changed }
     report = take_step(edit watch, step) else continue

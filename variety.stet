@@ -343,7 +343,8 @@ pub fn Watch.unfinished_reading(self) -> Reading? {
   @meter.reading()
 }
 
-// Changes the drop from the next report on, even during an alarm.
+// Changes the drop from the next report on, even during an alarm. But a recovery is judged by the
+// drop that started the alarm, if that's smaller.
 pub fn Watch.set_drop(edit self, drop: DropBits) {
   claim terminates
   claim never panics
@@ -411,6 +412,11 @@ pub spec fn Watch.is_learning(self) -> Bool { @alarm.phase is :learning }
 // The baseline that an alarm is holding, or none if no alarm is on.
 pub spec fn Watch.held_baseline(self) -> F64? {
   if @alarm.is_on() { @alarm.baseline() } else { none }
+}
+
+// The drop that started an alarm, or none if no alarm is on.
+pub spec fn Watch.held_drop(self) -> F64? {
+  if @alarm.phase is :holding(loss) { loss.starting_drop } else { none }
 }
 
 // The bits of an alarm's latest window, or none if no alarm is on.

@@ -12,6 +12,8 @@ pub type Verdict = learning | steady | lost | still_lost | recovered
 pub data Loss {
   // What the first lost window was judged against.
   baseline: F64,
+  // The drop that it was judged by.
+  starting_drop: DropBits,
   // The bits of the latest window.
   last_bits: F64,
 }
@@ -72,7 +74,8 @@ pub fn Alarm.judge(edit self, bits: F64) -> (F64?, Verdict) {
 
   // If a lost window were remembered, a long loss would become the baseline.
   if verdict is :lost | :still_lost {
-    @phase = :holding(Loss { baseline, last_bits: bits })
+    starting_drop = if @phase is :holding(loss) { loss.starting_drop } else { @drop }
+    @phase = :holding(Loss { baseline, starting_drop, last_bits: bits })
   } else {
     @phase = :watching
     if @remembered.size == @history { @remembered.remove(0) }
@@ -99,9 +102,10 @@ pub spec fn judged(
   verdict: Verdict,
 ) -> Bool {
   is_earned = if before.phase is :holding(loss) {
+    twice_fall = 2.0 * (loss.baseline - bits)
     verdict is :lost | :still_lost | :recovered
       and (verdict == :lost) == (loss.last_bits - bits >= before.drop)
-      and (verdict == :recovered) == (2.0 * (loss.baseline - bits) < before.drop)
+      and (verdict == :recovered) == (twice_fall < loss.starting_drop and twice_fall < before.drop)
   } else if baseline is some(normal) {
     verdict is :steady | :lost and (verdict == :lost) == (normal - bits >= before.drop)
   } else {
@@ -115,13 +119,21 @@ pub spec fn judged(
     :lost | :still_lost => identical(after.remembered, before.remembered)
   }
 
+  starting_drop = if before.phase is :holding(loss) { loss.starting_drop } else { before.drop }
+  is_held_rightly = if after.phase is :holding(loss) {
+    identical(some(loss.baseline), baseline)
+      and identical(loss.starting_drop, starting_drop)
+      and identical(loss.last_bits, bits)
+  } else {
+    true
+  }
+
   identical(baseline, before.baseline())
     and is_earned
     and is_remembered_rightly
     and (after.phase is :learning)
       == (verdict == :learning and after.remembered.size < before.history)
-    and (if after.is_on() { identical(after.baseline(), baseline) })
-    and (if after.phase is :holding(loss) { identical(loss.last_bits, bits) })
+    and is_held_rightly
     and after.is_on() == (verdict == :lost or verdict == :still_lost)
     and after.history == before.history
     and after.drop == before.drop
@@ -151,8 +163,11 @@ fn verdict_on(fall: F64, drop: DropBits) -> Verdict {
 fn Loss.verdict_on(self, bits: F64, drop: DropBits) -> Verdict {
   if @last_bits - bits >= drop { return :lost }
 
+  // By the latest drop alone, raising it would end the alarm with the traffic no better.
+  smaller_drop = min(@starting_drop, drop)
+
   // Doubling the fall is exact, where halving the very smallest drops would round.
-  if 2.0 * (@baseline - bits) < drop { :recovered } else { :still_lost }
+  if 2.0 * (@baseline - bits) < smaller_drop { :recovered } else { :still_lost }
 }
 
 fn median(values: [F64]) -> F64 {

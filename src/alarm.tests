@@ -11,7 +11,7 @@ test verdict_on {
 }
 
 fn verdict_in_alarm(last_bits: F64, bits: F64, drop: DropBits) -> Verdict {
-  Loss { baseline: 5.0, last_bits }.verdict_on(bits, drop)
+  Loss { baseline: 5.0, starting_drop: drop, last_bits }.verdict_on(bits, drop)
 }
 
 test verdict_in_alarm {
