@@ -1,12 +1,5 @@
 # Notes
 
-## Open questions
-- Should a shorter history move the baseline during an alarm? It doesn't. Forgetting windows can
-  change their median, but rule 7 says that the baseline stays still. So the windows are forgotten
-  at once, and the alarm keeps the baseline that it started with until it ends. Say that windows of
-  2, 2 and 1.5 bits are remembered, one of 1 bit is lost, and the history is cut to 1. A window of
-  1.5 bits is then still lost against 2, where it would otherwise have recovered against 1.5.
-
 ## Rules that must always hold
 1. While my distinct keys fit in memory, their counts are exact and the result says so. Once they
    don't, it never says so again.

@@ -84,14 +84,33 @@ even number, that's the mean of the middle two. A window's fall is the baseline 
 | `:still_lost` | An alarm is on, and the window is neither lost again nor recovered. | not remembered |
 | `:recovered` | An alarm is on, and the fall is less than half the smaller of two drops: the one that started the alarm, and the latest. This ends it, however many windows were lost. | remembered, in place of the oldest if the history is full |
 
-**A slow decline raises no alarm.** Each window that falls by less than the drop is remembered, so
-the baseline follows it down, even to zero. To catch that, also compare each report's bits with a
-floor of your own. With a history of 1 or 2, even a sudden loss can slip by as two small falls, if
-it starts partway through a window, so use 3 or more. A loss that's there while the watch is
-learning is learned as normal.
-
 The last key of a window takes longer to add, since the watch reads the window and sorts the
 remembered bits. That sort takes about 0.25 ms at a history of 10,000.
+
+### What a watch can miss or mistake
+**A slow decline raises no alarm.** Each window that falls by less than the drop is remembered, so
+the baseline follows it down, even to zero. Likewise, during an alarm, a further loss in steps under
+the drop is only still lost. A collapse that starts partway through a window can be two such steps.
+To catch these, also compare each report's bits with a floor of your own.
+
+**Have at least 3 windows remembered.** With only 1 or 2, even a sudden loss can slip by as two
+small falls, if it starts partway through a window. A history of 3 or more gives you that once the
+watch has learned. But lengthening a running watch's history adds no windows, so it's no protection
+until they've come.
+
+**A passing rise can start an alarm.** A watch can't know whether a rise will last, so it remembers
+it. A rise in at least half the remembered windows, as when a crawler visits, lifts the baseline.
+Ordinary traffic can then be lost, and stay lost until you call `relearn()`. So use a history more
+than twice as long as any passing rise, counting every window that the rise touches.
+
+**A change of keys is a passing rise too.** If some keys give way to others partway through a
+window, that window has both sets, and so more variety. With a history of 1, the next window can be
+lost, though it has as much variety as before the change. Relearning at the change doesn't help,
+since the unfinished window carries on.
+
+**A loss that's there while the watch is learning is learned as normal.** That includes a restart
+during a loss, since **a watch can't be saved.** So keep the last report's baseline yourself, and
+compare it with the bits of the first reports after a restart, before you replace it.
 
 ### Changing the drop or the history
 You can change either on a running watch, even partway through a window. The capacity and the window

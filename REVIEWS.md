@@ -89,3 +89,7 @@ Each follows from the documented rules, but could hurt a user. Letters are keys,
    drop 0.9. After three windows of abcd, aaaa is lost. A new watch, given the aaaa that follow,
    learns them and is steady against 0. Restarts are likeliest during trouble. Should a watch's
    remembered windows and alarm be savable?
+
+## What the owner has since decided
+Gap 1 is fixed, and so is the hidden collapse in gap 6. Gap 3 is settled as it stands. The rest of
+gap 6, and gaps 2, 7 and 8, are limits that the README gives under What a watch can miss or mistake.

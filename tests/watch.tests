@@ -400,6 +400,31 @@ test "a shorter history doesn't move an alarm's baseline, but still forgets for 
   expect_window(edit watch, "abcd", :steady, against: 1.75)
 }
 
+// The next three are limits that the README gives, where the keys can't tell a watch what's right.
+test "a new watch learns a loss as normal" {
+  var watch = watch_after(history: 3, "abcd abcd abcd", drop: 0.9)
+  expect_window(edit watch, "aaaa", :lost, against: 2.0)
+  var restarted = watch_after(history: 3, "aaaa aaaa aaaa", drop: 0.9)
+  expect_window(edit restarted, "aaaa", :steady, against: 0.0)
+}
+
+test "a loss that starts partway through a window slips by one remembered window, but not three" {
+  (history, verdict) = each((1, Verdict.steady), (3, Verdict.lost))
+  var watch = watch_after(history, "abcd ".repeat(history), drop: 1.5)
+  watch.set_history(60)
+  expect_window(edit watch, "abaa", :steady, against: 2.0)
+  expect finish(edit watch, "aaaa").verdict == verdict
+  expect finish(edit watch, "aaaa").verdict == if history == 1 { verdict } else { :still_lost }
+}
+
+test "a change of keys starts an alarm at a history of 1, even with relearning" {
+  var watch = watch_after(history: 1, "aabb", drop: 0.9)
+  add_unfinished(edit watch, "ab")
+  if each(false, true) { watch.relearn() }
+  expect finish(edit watch, "cd").reading.bits == 2.0
+  expect_window(edit watch, "ccdd", :lost, against: 2.0)
+}
+
 fn is_change_refused(change: concurrent fn(edit Watch<Char>)) -> Bool {
   running = watch_after(history: 1, "abcd")
   tasks.isolated(() => {
