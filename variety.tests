@@ -131,3 +131,17 @@ test "a key can be borrowed text or a record" {
   expect words.reading() is some(reading) and reading.bits.is_near(1.9182958340544896, 1e-12)
   expect routes.reading()?.bits == 1.0
 }
+
+test "a key can be a tuple, and a meter's copy goes its own way" {
+  var meter = Meter<(Text, Int)>.new(3)
+  for (name, number) in [("a", 1), ("a", 2), ("", 1), ("a", 1)] { meter.add((name, number), 0) }
+  expect meter.reading() is some(reading) and reading.bits == 1.5 and reading.is_exact
+  expect meter.dominant_key() is none
+  expect meter.exact_count(("a", 1)) == 2 and meter.exact_count(("", 1)) == 1
+  expect meter.exact_count(("", 2)) == 0
+
+  var copied = copy meter
+  copied.add(("b", 1), 0)
+  expect not copied.is_exact() and copied.exact_count(("a", 1)) is none
+  expect meter.is_exact() and meter.length == 4
+}

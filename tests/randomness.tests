@@ -1,7 +1,7 @@
 // Checks what a reading depends on: all of each random number, and nothing but those and the keys.
 
 import random
-import variety { Meter }
+import variety { DominantKey, Meter }
 
 const long_tail = long_tail_of(2000)
 
@@ -58,4 +58,22 @@ test "a long stream reads the same however its keys are spelled, and however oft
   }
 
   expect not watched.is_exact() and watched.reading() == unread.reading()
+}
+
+// These are the package's own answers. They show a change to its draws or its order of arithmetic.
+test "known keys and numbers give the same estimates, to the last digit" {
+  (capacity, flood_from, bits, dominant) = each(
+    (8, 1000, 6.870188722485659, none),
+    (64, 1000, 6.788805970918296, none),
+    (8, 400, 3.27679114110839, some(DominantKey { key: -1, count: 595 })),
+    (64, 400, 3.632215789305228, some(DominantKey { key: -1, count: 600 })),
+  )
+
+  var meter = Meter<Int>.new(capacity)
+  for at in 0..1000 {
+    meter.add(if at < flood_from { at * at % 211 } else { -1 }, u64(at))
+  }
+
+  expect meter.reading() is some(reading) and reading.bits == bits and not reading.is_exact
+  expect meter.dominant_key() == dominant
 }

@@ -425,6 +425,56 @@ test "a change of keys starts an alarm at a history of 1, even with relearning" 
   expect_window(edit watch, "ccdd", :lost, against: 2.0)
 }
 
+test "a slow decline raises no alarm" {
+  var watch = watch_after(history: 1, "abcd", drop: 0.9)
+  expect_window(edit watch, "aabc", :steady, against: 2.0)
+  expect_window(edit watch, "aabb", :steady, against: 1.5)
+  expect_window(edit watch, "aaab", :steady, against: 1.0)
+  report = finish(edit watch, "aaaa")
+  expect report.verdict == :steady
+  expect report.baseline is some(baseline) and baseline.is_near(aaab_bits, 1e-12)
+}
+
+test "a rise in exactly half the history starts an alarm" {
+  var watch = watch_after(history: 4, "aabb ".repeat(4), drop: 0.5)
+  for _ in 0..2 { expect_window(edit watch, "abcd", :steady, against: 1.0) }
+  expect_window(edit watch, "aabb", :lost, against: 1.5)
+  expect_window(edit watch, "aabb", :still_lost, against: 1.5)
+}
+
+test "a rise in less than half the history doesn't move the baseline" {
+  var watch = watch_after(history: 5, "aabb ".repeat(5), drop: 0.5)
+  for keys in "abcd abcd aabb aabb".words() {
+    expect_window(edit watch, keys, :steady, against: 1.0)
+  }
+}
+
+test "a recovery above the baseline is remembered" {
+  var watch = watch_after(history: 1, "aabb", drop: 0.9)
+  expect_window(edit watch, "aaaa", :lost, against: 1.0)
+  expect_window(edit watch, "abcd", :recovered, against: 1.0)
+  expect_window(edit watch, "aabb", :lost, against: 2.0)
+}
+
+test "a smaller drop counts for being lost again" {
+  var watch = watch_after(history: 1, "abcd")
+  expect_window(edit watch, "aabb", :lost, against: 2.0)
+  watch.set_drop(0.1)
+  expect_window(edit watch, "aaab", :lost, against: 2.0)
+  expect_window(edit watch, "aaab", :still_lost, against: 2.0)
+  expect_window(edit watch, "abcd", :recovered, against: 2.0)
+}
+
+test "relearning with no alarm on starts the learning again, and the numbering carries on" {
+  var watch = watch_of(history: 2, drop: 0.9)
+  watch.relearn()
+  expect_window(edit watch, "abcd", :learning)
+  for _ in 0..2 { watch.relearn() }
+  for _ in 0..2 { expect_window(edit watch, "aabb", :learning) }
+  report = finish(edit watch, "aaaa")
+  expect report.number == 4 and report.verdict == :lost and report.baseline == 1.0
+}
+
 fn is_change_refused(change: concurrent fn(edit Watch<Char>)) -> Bool {
   running = watch_after(history: 1, "abcd")
   tasks.isolated(() => {
