@@ -6,7 +6,7 @@ pub module
 must only panic explicitly
 
 import random { Rng }
-import ./src/alarm { Alarm }
+import ./src/judge { Judge }
 import ./src/entropy
 import ./src/logarithms
 import ./src/sampling { Rate, Tally, every_position }
@@ -239,13 +239,13 @@ fn thin_all<K: Key + Copy + Owned>(
 pub type WindowSize = Int where it >= 1
 
 // How many windows a watch remembers, which is 1 or more.
-pub type History = alarm.History
+pub type History = judge.History
 
 // The fall in bits that starts an alarm, which is finite and above zero.
-pub type DropBits = alarm.DropBits
+pub type DropBits = judge.DropBits
 
 // One of `:learning`, `:steady`, `:lost`, `:still_lost` and `:recovered`.
-pub type Verdict = alarm.Verdict
+pub type Verdict = judge.Verdict
 
 // What a watch found in one window.
 pub data Report<K: Owned> {
@@ -265,7 +265,7 @@ pub type Watch<K: Key + Copy + Owned> {
   finished_windows: Int,
   // The unfinished window.
   meter: Meter<K>,
-  alarm: Alarm,
+  judge: Judge,
 }
   claim @meter.length < @window_size
   claim if @meter.length == 0 { identical(@meter, Meter<K>.new(@meter.capacity)) }
@@ -281,14 +281,14 @@ pub fn Watch.new(
 ) -> Watch<K> {
   claim identical(result.meter, Meter<K>.new(capacity))
   claim result.window_size == window_size and result.finished_windows == 0
-  claim result.alarm.history == history and result.alarm.drop == drop
-  claim result.alarm.remembered.is_empty() and result.is_learning()
+  claim result.judge.history == history and result.judge.drop == drop
+  claim result.judge.remembered.is_empty() and result.is_learning()
 
   Watch {
     window_size,
     finished_windows: 0,
     meter: Meter<K>.new(capacity),
-    alarm: Alarm.new(history, drop),
+    judge: Judge.new(history, drop),
   }
 }
 
@@ -308,20 +308,20 @@ pub fn Watch.add(edit self, key: K, random_number: u64) -> Report<K>? {
       and identical(report.dominant_key, window.dominant_key())
       and identical(@meter, Meter<K>.new(old @meter.capacity))
       and report.number == @finished_windows == old @finished_windows + 1
-      and alarm.judged(old @alarm, @alarm, report.reading.bits, report.baseline, report.verdict)
+      and judge.judged(old @judge, @judge, report.reading.bits, report.baseline, report.verdict)
   }
 
   // An alarm holds the baseline still, and only a recovery ends it.
-  claim if (old @alarm).is_on() and result?.verdict != :recovered {
-    @alarm.is_on() and identical(@alarm.baseline(), (old @alarm).baseline())
+  claim if (old @judge).has_alarm() and result?.verdict != :recovered {
+    @judge.has_alarm() and identical(@judge.baseline(), (old @judge).baseline())
   }
 
   // Unless the history is changed, each baseline is the median of that many windows.
-  claim if (old @alarm).uses_whole_history() { @alarm.uses_whole_history() }
+  claim if (old @judge).uses_whole_history() { @judge.uses_whole_history() }
 
   // A window with as much variety as the baseline never starts an alarm, or keeps one on.
   claim if result is some(report) and report.baseline is some(baseline) {
-    if report.reading.bits >= baseline { not @alarm.is_on() }
+    if report.reading.bits >= baseline { not @judge.has_alarm() }
   }
 
   @meter.add(key, random_number)
@@ -332,7 +332,7 @@ pub fn Watch.add(edit self, key: K, random_number: u64) -> Report<K>? {
   @meter = Meter<K>.new(@meter.capacity)
   @finished_windows += 1
 
-  (baseline, verdict) = @alarm.judge(reading.bits)
+  (baseline, verdict) = @judge.judge(reading.bits)
   Report { number: @finished_windows, reading, dominant_key, baseline, verdict }
 }
 
@@ -348,13 +348,13 @@ pub fn Watch.unfinished_reading(self) -> Reading? {
 pub fn Watch.set_drop(edit self, drop: DropBits) {
   claim terminates
   claim never panics
-  claim identical(self, Watch { ..old self, alarm: @alarm })
-  claim @alarm.drop == drop and @alarm.history == old @alarm.history
-  claim identical(@alarm.remembered, old @alarm.remembered)
-  claim identical(@alarm.phase, old @alarm.phase)
-  claim if drop == old @alarm.drop { identical(self, old self) }
+  claim identical(self, Watch { ..old self, judge: @judge })
+  claim @judge.drop == drop and @judge.history == old @judge.history
+  claim identical(@judge.remembered, old @judge.remembered)
+  claim identical(@judge.phase, old @judge.phase)
+  claim if drop == old @judge.drop { identical(self, old self) }
 
-  @alarm.set_drop(drop)
+  @judge.set_drop(drop)
 }
 
 // Changes how many windows are remembered. A shorter history forgets the oldest for good, which can
@@ -362,25 +362,25 @@ pub fn Watch.set_drop(edit self, drop: DropBits) {
 pub fn Watch.set_history(edit self, history: History) {
   claim terminates
   claim never panics
-  claim identical(self, Watch { ..old self, alarm: @alarm })
-  claim @alarm.history == history and @alarm.drop == old @alarm.drop
-  claim identical(@alarm.remembered, alarm.newest(old @alarm.remembered, history))
-  claim @is_learning() == ((old self).is_learning() and old @alarm.remembered.size < history)
-  claim if history == old @alarm.history { identical(self, old self) }
+  claim identical(self, Watch { ..old self, judge: @judge })
+  claim @judge.history == history and @judge.drop == old @judge.drop
+  claim identical(@judge.remembered, judge.newest(old @judge.remembered, history))
+  claim @is_learning() == ((old self).is_learning() and old @judge.remembered.size < history)
+  claim if history == old @judge.history { identical(self, old self) }
 
   // It never starts an alarm, ends one or changes what it holds, such as its baseline.
   claim identical(@held_baseline(), (old self).held_baseline())
-  claim if (old @alarm).is_on() { identical(@alarm.phase, old @alarm.phase) }
+  claim if (old @judge).has_alarm() { identical(@judge.phase, old @judge.phase) }
 
-  @alarm.set_history(history)
+  @judge.set_history(history)
 }
 
 // Accepts a change as permanent, by ending any alarm and forgetting the remembered windows. The
 // unfinished window and the numbering carry on.
 pub fn Watch.relearn(edit self) {
-  claim identical(self, Watch { ..old self, alarm: Alarm.new(old @alarm.history, old @alarm.drop) })
+  claim identical(self, Watch { ..old self, judge: Judge.new(old @judge.history, old @judge.drop) })
 
-  @alarm.relearn()
+  @judge.relearn()
 }
 
 // The meter of the unfinished window.
@@ -392,7 +392,7 @@ pub spec fn Watch.reported(self) -> Int { @finished_windows }
 // Whether it has these settings, and keeps no more keys or windows than they allow.
 pub spec fn Watch.keeps_to(self, capacity: Int, window_size: Int, history: Int) -> Bool {
   @meter.kept() <= @meter.capacity == capacity
-    and @alarm.remembered.size <= @alarm.history == history
+    and @judge.remembered.size <= @judge.history == history
     and @window_size == window_size
 }
 
@@ -404,24 +404,24 @@ pub spec fn Watch.has_windows_of(self, other: Watch<K>) -> Bool {
 }
 
 // The drop that its next report will use.
-pub spec fn Watch.latest_drop(self) -> F64 { @alarm.drop }
+pub spec fn Watch.latest_drop(self) -> F64 { @judge.drop }
 
 // Whether its next report will say that it's learning.
-pub spec fn Watch.is_learning(self) -> Bool { @alarm.phase is :learning }
+pub spec fn Watch.is_learning(self) -> Bool { @judge.phase is :learning }
 
 // The baseline that an alarm is holding, or none if no alarm is on.
 pub spec fn Watch.held_baseline(self) -> F64? {
-  if @alarm.is_on() { @alarm.baseline() } else { none }
+  if @judge.has_alarm() { @judge.baseline() } else { none }
 }
 
 // The drop that started an alarm, or none if no alarm is on.
 pub spec fn Watch.held_drop(self) -> F64? {
-  if @alarm.phase is :holding(loss) { loss.starting_drop } else { none }
+  if @judge.phase is :alarmed(alarm) { alarm.starting_drop } else { none }
 }
 
 // The bits of an alarm's latest window, or none if no alarm is on.
 pub spec fn Watch.held_bits(self) -> F64? {
-  if @alarm.phase is :holding(loss) { loss.last_bits } else { none }
+  if @judge.phase is :alarmed(alarm) { alarm.last_bits } else { none }
 }
 
 // A claim can't call a method that edits, so this gives it the meter that `add` would leave.
