@@ -5,10 +5,11 @@ pub module
 
 must only panic explicitly
 
-import random { Rng }
+import random
 import ./src/judge { Judge }
 import ./src/entropy
 import ./src/logarithms
+import ./src/room { make_room, total_count }
 import ./src/sampling { Rate, Tally, every_position }
 
 // The most keys that a meter keeps at once. Below 64, an estimate can be several bits out.
@@ -99,29 +100,9 @@ pub fn Meter.add(edit self, key: K, random_number: u64) {
   ticket = sampling.draw_ticket(edit rng)
   if ticket >= @rate { return }
 
-  while @tallies.size == @capacity {
-    decreases @rate
-    invariant @tallies.size <= @capacity and (ticket < @rate or @tallies.size < @capacity)
-    invariant every _, tally in @tallies { tally.count >= 1 }
-    invariant total_count(@tallies) < @length
-    invariant not @tallies.has(key)
-    invariant keeps_dominant(old @tallies, @tallies, @length)
-    invariant adds_nothing(old @tallies, @tallies)
-    invariant if @rate == every_position {
-      (old self).is_exact() and identical(@tallies, old @tallies)
-    } else {
-      not ((old self).is_exact() and fits)
-    }
-
-    @rate = sampling.lowered(@rate)
-    thin_all(edit @tallies, @rate, @length, edit rng)
-
-    // One step can unpick both this position and all of a tiny meter's sample. The key is then kept
-    // anyway, since a dominant key by itself says nothing about the others.
-    if ticket >= @rate and @tallies.size >= min(@capacity, 2) { return }
-  }
-
-  @tallies[key] = Tally { count: 1, rate: @rate }
+  has_room =
+    @tallies.size < @capacity or make_room(edit @tallies, edit @rate, ticket, @length, edit rng)
+  if has_room { @tallies[key] = Tally { count: 1, rate: @rate } }
 }
 
 // Whether every key's count is still exact, which it is until the distinct keys no longer fit.
@@ -190,50 +171,6 @@ pub spec fn Meter.kept(self) -> Int { @tallies.size }
 
 // How many of a key's occurrences are in its tally.
 pub spec fn Meter.counted(self, key: K) -> Int { @tallies.get(key)?.count else 0 }
-
-spec fn total_count<K: Key>(tallies: Map<K, Tally>) -> Int {
-  tallies.values().sum(tally => tally.count)
-}
-
-spec fn keeps_dominant<K: Key>(before: Map<K, Tally>, after: Map<K, Tally>, length: Int) -> Bool {
-  every key, tally in before {
-    if 2 * tally.count > length { after.get(key) is some(kept) and kept.count == tally.count }
-  }
-}
-
-spec fn adds_nothing<K: Key>(before: Map<K, Tally>, after: Map<K, Tally>) -> Bool {
-  every key, tally in after {
-    before.get(key) is some(earlier) and tally.count <= earlier.count
-  }
-}
-
-// Thins the tallies to a lower rate, and forgets the keys that have no picked position left.
-fn thin_all<K: Key + Copy + Owned>(
-  edit tallies: Map<K, Tally>,
-  rate: Rate,
-  length: Int,
-  edit rng: Rng,
-) {
-  proved require length >= 0 and every _, tally in tallies { tally.count >= 1 }
-
-  claim tallies.size <= old tallies.size
-  claim every _, tally in tallies { tally.count >= 1 }
-  claim total_count(tallies) <= total_count(old tallies)
-  claim adds_nothing(old tallies, tallies)
-  claim keeps_dominant(old tallies, tallies, length)
-
-  // A dominant key is spared. In a nearly constant stream, the few positions that it would lose
-  // could be as many as all the other keys have.
-  for _, edit tally in tallies {
-    invariant total_count(tallies) <= total_count(old tallies)
-    invariant keeps_dominant(old tallies, tallies, length)
-    invariant adds_nothing(old tallies, tallies)
-
-    if not tally.is_dominant(length) { tally.thin(rate, edit rng) }
-  }
-
-  tallies.retain((_, tally) => tally.count > 0)
-}
 
 // How many keys make up each of a watch's windows.
 pub type WindowSize = Int where it >= 1
