@@ -115,29 +115,41 @@ fn watch_of<K: Key + Copy + Owned>(
 
   claim terminates
   claim never panics except [logarithms.in_range]
-  claim result.0.keeps_to(capacity, window_size, history)
+  claim keeps_to(result.0, capacity, window_size, history)
 
   // Every key is in a reported window or the unfinished one.
-  claim result.1.size * window_size + result.0.window().length == keys.size
-  claim result.0.window().length < window_size
+  claim result.1.size * window_size + result.0.meter.length == keys.size
+  claim result.0.meter.length < window_size
   claim are_numbered_windows(result.1, window_size)
   claim alarms_hold(result.1)
 
   var watch = Watch<K>.new(capacity, window_size, history, drop), reports = List<Report<K>>()
   for at, key in keys {
-    invariant watch.keeps_to(capacity, window_size, history)
-    invariant watch.reported() == reports.size <= at and watch.window().length <= at
-    invariant reports.size * window_size + watch.window().length == at
+    invariant keeps_to(watch, capacity, window_size, history)
+    invariant watch.finished_windows == reports.size <= at and watch.meter.length <= at
+    invariant reports.size * window_size + watch.meter.length == at
     invariant are_numbered_windows(reports, window_size)
     invariant alarms_hold(reports)
     invariant if reports.last() is some(last) and last.verdict is :lost | :still_lost {
-      last.baseline is not none and identical(watch.held_baseline(), last.baseline)
+      last.baseline is not none and identical(watch.judge.alarm()?.baseline, last.baseline)
     }
 
     if watch.add(key, random_numbers[at]) is some(report) { reports.push(report) }
   }
 
   (watch, reports)
+}
+
+// Whether a watch has these settings, and keeps no more keys or windows than they allow.
+spec fn keeps_to<K: Key + Copy + Owned>(
+  watch: Watch<K>,
+  capacity: Int,
+  window_size: Int,
+  history: Int,
+) -> Bool {
+  watch.meter.kept() <= watch.meter.capacity == capacity
+    and watch.judge.remembered.size <= watch.judge.history == history
+    and watch.window_size == window_size
 }
 
 spec fn are_numbered_windows<K: Owned>(reports: [Report<K>], window_size: Int) -> Bool {
@@ -190,12 +202,12 @@ fn reports_with_changes<K: Key + Copy + Owned>(
   for step in steps {
     invariant never_learns_again(reports)
     invariant if reports.last() is some(last) and last.verdict != :learning {
-      not watch.is_learning()
+      not watch.judge.is_learning()
     }
 
     invariant alarms_hold(reports)
     invariant if reports.last() is some(last) and last.verdict is :lost | :still_lost {
-      last.baseline is not none and identical(watch.held_baseline(), last.baseline)
+      last.baseline is not none and identical(watch.judge.alarm()?.baseline, last.baseline)
     }
 
     if take_step(edit watch, step) is some(report) { reports.push(report) }
@@ -217,7 +229,7 @@ fn alarms_report_truly<K: Key + Copy + Owned>(
   drop: DropBits,
   steps: [Step<K>],
 ) -> ProofOnly<Bool> {
-  proved require watch.held_baseline() is none
+  proved require watch.judge.alarm() is none
 
   claim result
 
@@ -225,9 +237,11 @@ fn alarms_report_truly<K: Key + Copy + Owned>(
   var latest_drop = drop, starting_drop = drop, is_on = false, last_bits = 0.0
   spec var are_true = true
   for step in steps {
-    invariant are_true and identical(watch.latest_drop(), latest_drop)
-    invariant identical(watch.held_bits(), if is_on { some(last_bits) } else { none })
-    invariant if is_on { identical(watch.held_drop(), some(starting_drop)) }
+    invariant are_true and identical(watch.judge.drop, latest_drop)
+    invariant identical(watch.judge.alarm()?.last_bits, if is_on { some(last_bits) } else { none })
+    invariant if is_on {
+      identical(watch.judge.alarm()?.starting_drop, some(starting_drop))
+    }
 
     if step is :set_drop(changed) { latest_drop = changed }
     report = take_step(edit watch, step) else continue
@@ -240,7 +254,7 @@ fn alarms_report_truly<K: Key + Copy + Owned>(
       spec is_back = report.baseline is some(baseline)
         and 2.0 * (baseline - report.reading.bits) < starting_drop
         and 2.0 * (baseline - report.reading.bits) < latest_drop
-      spec are_true = are_true and (watch.held_baseline() is none) == is_back
+      spec are_true = are_true and (watch.judge.alarm() is none) == is_back
       spec are_true = are_true and (report.verdict == :recovered) == is_back
     } else {
       starting_drop = latest_drop
@@ -263,7 +277,7 @@ fn changes_leave_windows_alone<K: Key + Copy + Owned>(
   var changed = copy watch, unchanged = copy watch
   spec var have_agreed = true
   for step in steps {
-    invariant have_agreed and changed.has_windows_of(unchanged)
+    invariant have_agreed and have_same_windows(changed, unchanged)
 
     report = take_step(edit changed, step)
     :add(key, random_number) = step else continue
@@ -274,6 +288,13 @@ fn changes_leave_windows_alone<K: Key + Copy + Owned>(
   reading = changed.unfinished_reading()
   expected_reading = unchanged.unfinished_reading()
   proof_only(have_agreed and identical(reading, expected_reading))
+}
+
+// Whether two watches differ in nothing but how they judge their windows.
+spec fn have_same_windows<K: Key + Copy + Owned>(first: Watch<K>, second: Watch<K>) -> Bool {
+  identical(first.meter, second.meter)
+    and first.window_size == second.window_size
+    and first.finished_windows == second.finished_windows
 }
 
 spec fn are_of_same_window<K: Owned>(first: Report<K>?, second: Report<K>?) -> Bool {
@@ -291,15 +312,15 @@ fn window_reads_as_new_meter<K: Key + Copy + Owned>(
   window_size: WindowSize,
   history: History,
 ) -> ProofOnly<Bool> {
-  proved require watch.keeps_to(capacity, window_size, history) and watch.window().length == 0
+  proved require keeps_to(watch, capacity, window_size, history) and watch.meter.length == 0
   require random_numbers.size == keys.size == window_size
 
   claim result
 
   var meter = Meter<K>.new(capacity)
   for at, key in keys {
-    invariant watch.keeps_to(capacity, window_size, history)
-    invariant identical(watch.window(), meter) and meter.length == at
+    invariant keeps_to(watch, capacity, window_size, history)
+    invariant identical(watch.meter, meter) and meter.length == at
 
     meter.add(key, random_numbers[at])
     if watch.add(key, random_numbers[at]) is some(report) {
@@ -338,8 +359,8 @@ pub fn watch_key_types(
   edit of_ints: Watch<Int>,
   edit of_texts: Watch<Text>,
 ) {
-  proved require of_ints.keeps_to(capacity, window_size, history) and of_ints.window().length == 0
-  proved require of_texts.keeps_to(capacity, window_size, history) and of_texts.window().length == 0
+  proved require keeps_to(of_ints, capacity, window_size, history) and of_ints.meter.length == 0
+  proved require keeps_to(of_texts, capacity, window_size, history) and of_texts.meter.length == 0
 
   _ = watch_of(ints, random_numbers, capacity, window_size, history, drop)
   _ = watch_of(texts, random_numbers, capacity, window_size, history, drop)

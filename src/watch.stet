@@ -28,18 +28,20 @@ pub data Report<K: Owned> {
 // Cuts a stream into windows of one size, and raises an alarm when a window has much less variety
 // than those before it.
 pub type Watch<K: Key + Copy + Owned> {
-  window_size: WindowSize,
-  finished_windows: Int,
+  // The laws in proved.stet read these fields, and users can't.
+  internal readonly window_size: WindowSize,
+  internal readonly finished_windows: Int,
   // The unfinished window.
-  meter: Meter<K>,
-  judge: Judge,
+  internal readonly meter: Meter<K>,
+  internal readonly judge: Judge,
 }
   claim @meter.length < @window_size
   claim if @meter.length == 0 { identical(@meter, Meter<K>.new(@meter.capacity)) }
 
-// The baseline is the median bits of the last `history` windows that weren't lost. A window that's
-// `drop` bits or more below it starts an alarm, and one that's less than half as far below ends it.
-// Until then, a window that's `drop` bits or more below the one before it is lost again.
+// Makes a watch that starts by learning from `history` windows. The median bits of the windows that
+// it remembers are its baseline, and a window that's `drop` bits or more below that starts an
+// alarm. The alarm holds the baseline until a window falls by less than half of both the drop that
+// started it and the latest drop. README.md gives the rule for each verdict.
 pub fn Watch.new(
   capacity: Capacity,
   window_size: WindowSize,
@@ -49,7 +51,7 @@ pub fn Watch.new(
   claim identical(result.meter, Meter<K>.new(capacity))
   claim result.window_size == window_size and result.finished_windows == 0
   claim result.judge.history == history and result.judge.drop == drop
-  claim result.judge.remembered.is_empty() and result.is_learning()
+  claim result.judge.remembered.is_empty() and result.judge.is_learning()
 
   Watch {
     window_size,
@@ -105,7 +107,7 @@ pub fn Watch.add(edit self, key: K, random_number: u64) -> Report<K>? {
 
 // Returns the variety of the unfinished window, or none while it's empty.
 pub fn Watch.unfinished_reading(self) -> Reading? {
-  claim identical(result, @window().reading())
+  claim identical(result, @meter.reading())
 
   @meter.reading()
 }
@@ -132,12 +134,12 @@ pub fn Watch.set_history(edit self, history: History) {
   claim identical(self, Watch { ..old self, judge: @judge })
   claim @judge.history == history and @judge.drop == old @judge.drop
   claim identical(@judge.remembered, judge.newest(old @judge.remembered, history))
-  claim @is_learning() == ((old self).is_learning() and old @judge.remembered.size < history)
+  claim @judge.is_learning()
+    == ((old @judge).is_learning() and old @judge.remembered.size < history)
   claim if history == old @judge.history { identical(self, old self) }
 
   // It never starts an alarm, ends one or changes what it holds, such as its baseline.
-  claim identical(@held_baseline(), (old self).held_baseline())
-  claim if (old @judge).has_alarm() { identical(@judge.phase, old @judge.phase) }
+  claim identical(@judge.alarm(), (old @judge).alarm())
 
   @judge.set_history(history)
 }
@@ -148,47 +150,6 @@ pub fn Watch.relearn(edit self) {
   claim identical(self, Watch { ..old self, judge: Judge.new(old @judge.history, old @judge.drop) })
 
   @judge.relearn()
-}
-
-// The meter of the unfinished window.
-pub spec fn Watch.window(self) -> Meter<K> { @meter }
-
-// How many reports it has given.
-pub spec fn Watch.reported(self) -> Int { @finished_windows }
-
-// Whether it has these settings, and keeps no more keys or windows than they allow.
-pub spec fn Watch.keeps_to(self, capacity: Int, window_size: Int, history: Int) -> Bool {
-  @meter.kept() <= @meter.capacity == capacity
-    and @judge.remembered.size <= @judge.history == history
-    and @window_size == window_size
-}
-
-// Whether the two differ in nothing but how they judge their windows.
-pub spec fn Watch.has_windows_of(self, other: Watch<K>) -> Bool {
-  identical(@meter, other.meter)
-    and @window_size == other.window_size
-    and @finished_windows == other.finished_windows
-}
-
-// The drop that its next report will use.
-pub spec fn Watch.latest_drop(self) -> F64 { @judge.drop }
-
-// Whether its next report will say that it's learning.
-pub spec fn Watch.is_learning(self) -> Bool { @judge.phase is :learning }
-
-// The baseline that an alarm is holding, or none if no alarm is on.
-pub spec fn Watch.held_baseline(self) -> F64? {
-  if @judge.has_alarm() { @judge.baseline() } else { none }
-}
-
-// The drop that started an alarm, or none if no alarm is on.
-pub spec fn Watch.held_drop(self) -> F64? {
-  if @judge.phase is :alarmed(alarm) { alarm.starting_drop } else { none }
-}
-
-// The bits of an alarm's latest window, or none if no alarm is on.
-pub spec fn Watch.held_bits(self) -> F64? {
-  if @judge.phase is :alarmed(alarm) { alarm.last_bits } else { none }
 }
 
 // A claim can't call a method that edits, so this gives it the meter that `add` would leave.
