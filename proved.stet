@@ -5,6 +5,8 @@ import ./variety {
   Capacity, DominantKey, DropBits, History, Meter, Reading, Report, Watch, WindowSize,
 }
 
+// The laws of a meter.
+
 // Adds a stream to a new meter, with any random numbers at all.
 fn meter_of<K: Key + Copy + Owned>(
   keys: [K],
@@ -43,6 +45,14 @@ fn meter_of<K: Key + Copy + Owned>(
   }
 
   meter
+}
+
+spec fn distinct_count<K: Exact>(keys: [K]) -> Int {
+  claim if keys.size >= 1 and every key in keys { key == keys[0] } { result == 1 }
+
+  last = keys.last() else return 0
+  earlier = keys[..keys.size - 1]
+  distinct_count(earlier) + Int(not earlier.has(last))
 }
 
 fn reading_of<K: Key + Copy + Owned>(
@@ -102,42 +112,74 @@ fn dominant_key_of<K: Key + Copy + Owned>(
   meter_of(keys, random_numbers, capacity).dominant_key()
 }
 
-// Adds a stream to a new watch, with any random numbers at all, and returns it with its reports.
+// The laws of a watch.
+
+// Anything that can be done to a running watch, except relearning.
+pub type Step<K: Owned> = add(K, u64) | set_drop(DropBits) | set_history(History)
+
+fn take_step<K: Key + Copy + Owned>(edit watch: Watch<K>, step: Step<K>) -> Report<K>? {
+  match step {
+    :add(key, random_number) => return watch.add(key, random_number)
+    :set_drop(drop) => watch.set_drop(drop)
+    :set_history(history) => watch.set_history(history)
+  }
+
+  none
+}
+
+// Takes any steps on a new watch, and returns it with its reports.
 fn watch_of<K: Key + Copy + Owned>(
-  keys: [K],
-  random_numbers: [u64],
+  steps: [Step<K>],
   capacity: Capacity,
   window_size: WindowSize,
   history: History,
   drop: DropBits,
 ) -> (Watch<K>, List<Report<K>>) {
-  require random_numbers.size == keys.size
-
   claim terminates
   claim never panics except [logarithms.in_range]
-  claim keeps_to(result.0, capacity, window_size, history)
+  claim keeps_to(result.0, capacity, window_size, latest_history(steps, history))
 
   // Every key is in a reported window or the unfinished one.
-  claim result.1.size * window_size + result.0.meter.length == keys.size
+  claim result.1.size * window_size + result.0.meter.length == key_count(steps)
   claim result.0.meter.length < window_size
   claim are_numbered_windows(result.1, window_size)
-  claim alarms_hold(result.1)
+  claim never_learns_again(result.1)
 
   var watch = Watch<K>.new(capacity, window_size, history, drop), reports = List<Report<K>>()
-  for at, key in keys {
-    invariant keeps_to(watch, capacity, window_size, history)
+  for at, step in steps {
+    invariant keeps_to(watch, capacity, window_size, latest_history(steps[..at], history))
     invariant watch.finished_windows == reports.size <= at and watch.meter.length <= at
-    invariant reports.size * window_size + watch.meter.length == at
+    invariant reports.size * window_size + watch.meter.length == key_count(steps[..at])
     invariant are_numbered_windows(reports, window_size)
-    invariant alarms_hold(reports)
-    invariant if reports.last() is some(last) and last.verdict is :lost | :still_lost {
-      last.baseline is not none and identical(watch.judge.alarm()?.baseline, last.baseline)
+    invariant never_learns_again(reports)
+    invariant if reports.last() is some(last) and last.verdict != :learning {
+      not watch.judge.is_learning()
     }
 
-    if watch.add(key, random_numbers[at]) is some(report) { reports.push(report) }
+    if take_counted_step(edit watch, step) is some(report) { reports.push(report) }
   }
 
   (watch, reports)
+}
+
+// `watch_of` meets this `require`, but the prover needs it spelled out to rule out an overflow.
+fn take_counted_step<K: Key + Copy + Owned>(edit watch: Watch<K>, step: Step<K>) -> Report<K>? {
+  require watch.finished_windows < Int.max_value()
+
+  claim never panics except [logarithms.in_range]
+
+  take_step(edit watch, step)
+}
+
+spec fn key_count<K: Owned>(steps: [Step<K>]) -> Int { steps.count(step => step is :add(_, _)) }
+
+spec fn latest_history<K: Owned>(steps: [Step<K>], first: Int) -> Int {
+  last = steps.last() else return first
+  if last is :set_history(history) {
+    history
+  } else {
+    latest_history(steps[..steps.size - 1], first)
+  }
 }
 
 // Whether a watch has these settings, and keeps no more keys or windows than they allow.
@@ -158,64 +200,6 @@ spec fn are_numbered_windows<K: Owned>(reports: [Report<K>], window_size: Int) -
   }
 }
 
-// A loss never becomes normal by itself: the next window is judged against the same baseline, and
-// is lost again, still lost or recovered.
-spec fn alarms_hold<K: Owned>(reports: [Report<K>]) -> Bool {
-  every at in 1..reports.size {
-    if reports[at - 1].verdict is :lost | :still_lost {
-      identical(reports[at].baseline, reports[at - 1].baseline)
-        and reports[at].verdict is :lost | :still_lost | :recovered
-    }
-  }
-}
-
-// Anything that can be done to a running watch, except relearning.
-pub type Step<K: Owned> = add(K, u64) | set_drop(DropBits) | set_history(History)
-
-fn take_step<K: Key + Copy + Owned>(edit watch: Watch<K>, step: Step<K>) -> Report<K>? {
-  match step {
-    :add(key, random_number) => return watch.add(key, random_number)
-    :set_drop(drop) => watch.set_drop(drop)
-    :set_history(history) => watch.set_history(history)
-  }
-
-  none
-}
-
-// Returns the reports of a new watch whose settings are changed at any points in its stream.
-fn reports_with_changes<K: Key + Copy + Owned>(
-  steps: [Step<K>],
-  capacity: Capacity,
-  window_size: WindowSize,
-  history: History,
-  drop: DropBits,
-) -> List<Report<K>> {
-  claim terminates
-  claim never_learns_again(result)
-  claim alarms_hold(result)
-
-  // No change makes the judging of a later window panic. The two `add` methods are let off for
-  // their counts of keys and windows, which the prover only bounds in `watch_of`.
-  claim never panics except [logarithms.in_range, Meter.add, Watch.add]
-
-  var watch = Watch<K>.new(capacity, window_size, history, drop), reports = List<Report<K>>()
-  for step in steps {
-    invariant never_learns_again(reports)
-    invariant if reports.last() is some(last) and last.verdict != :learning {
-      not watch.judge.is_learning()
-    }
-
-    invariant alarms_hold(reports)
-    invariant if reports.last() is some(last) and last.verdict is :lost | :still_lost {
-      last.baseline is not none and identical(watch.judge.alarm()?.baseline, last.baseline)
-    }
-
-    if take_step(edit watch, step) is some(report) { reports.push(report) }
-  }
-
-  reports
-}
-
 spec fn never_learns_again<K: Owned>(reports: [Report<K>]) -> Bool {
   every at in 1..reports.size {
     if reports[at].verdict == :learning { reports[at - 1].verdict == :learning }
@@ -223,48 +207,64 @@ spec fn never_learns_again<K: Owned>(reports: [Report<K>]) -> Bool {
 }
 
 // Takes any steps on a watch that has no alarm on, such as one that's new or has just relearned. It
-// judges each report during an alarm by what a user knows: the earlier reports, and the drops.
+// judges each report during an alarm by what a user knows: the report before it, and the drops.
 fn alarms_report_truly<K: Key + Copy + Owned>(
   take watch: Watch<K>,
-  drop: DropBits,
   steps: [Step<K>],
 ) -> ProofOnly<Bool> {
-  proved require watch.judge.alarm() is none
+  require watch.judge.phase is not :alarmed(_)
 
   claim result
 
-  watch.set_drop(drop)
-  var latest_drop = drop, starting_drop = drop, is_on = false, last_bits = 0.0
+  var latest_drop = watch.judge.drop, starting_drop = latest_drop, last_lost: Report<K>? = none
   spec var are_true = true
   for step in steps {
     invariant are_true and identical(watch.judge.drop, latest_drop)
-    invariant identical(watch.judge.alarm()?.last_bits, if is_on { some(last_bits) } else { none })
-    invariant if is_on {
-      identical(watch.judge.alarm()?.starting_drop, some(starting_drop))
+    invariant watch.judge.has_alarm() == (last_lost is not none)
+    invariant if watch.judge.alarm() is some(alarm) and last_lost is some(before) {
+      identical(some(alarm.baseline), before.baseline)
+        and identical(alarm.last_bits, before.reading.bits)
+        and identical(alarm.starting_drop, starting_drop)
     }
 
     if step is :set_drop(changed) { latest_drop = changed }
     report = take_step(edit watch, step) else continue
-    if is_on {
-      // An alarm hides no collapse, and repeats `:lost` for nothing less.
-      spec has_collapsed = last_bits - report.reading.bits >= latest_drop
-      spec are_true = are_true and (report.verdict == :lost) == has_collapsed
-
-      // It only ends when the variety is back by both drops' measure, and then it always does.
-      spec is_back = report.baseline is some(baseline)
-        and 2.0 * (baseline - report.reading.bits) < starting_drop
-        and 2.0 * (baseline - report.reading.bits) < latest_drop
-      spec are_true = are_true and (watch.judge.alarm() is none) == is_back
-      spec are_true = are_true and (report.verdict == :recovered) == is_back
+    if last_lost is some(before) {
+      spec are_true = are_true
+        and follows_loss(before, report, starting_drop, latest_drop)
+        and watch.judge.has_alarm() == (report.verdict != :recovered)
     } else {
       starting_drop = latest_drop
     }
 
-    is_on = report.verdict is :lost | :still_lost
-    last_bits = report.reading.bits
+    last_lost = if report.verdict is :lost | :still_lost { report } else { none }
   }
 
   proof_only(are_true)
+}
+
+// The laws for the report after one that was lost or still lost.
+spec fn follows_loss<K: Owned>(
+  before: Report<K>,
+  report: Report<K>,
+  starting_drop: F64,
+  latest_drop: F64,
+) -> Bool {
+  // A loss never becomes normal by itself.
+  is_held = identical(report.baseline, before.baseline)
+    and report.verdict is :lost | :still_lost | :recovered
+
+  // An alarm hides no collapse, and repeats `:lost` for nothing less.
+  has_collapsed = before.reading.bits - report.reading.bits >= latest_drop
+
+  // It only ends when the variety is back by both drops' measure, and then it always does.
+  is_back = report.baseline is some(baseline)
+    and 2.0 * (baseline - report.reading.bits) < starting_drop
+    and 2.0 * (baseline - report.reading.bits) < latest_drop
+
+  is_held
+    and (report.verdict == :lost) == has_collapsed
+    and (report.verdict == :recovered) == is_back
 }
 
 // Gives the same keys to two copies of a watch, and only changes the settings of one.
@@ -308,24 +308,20 @@ fn window_reads_as_new_meter<K: Key + Copy + Owned>(
   take watch: Watch<K>,
   keys: [K],
   random_numbers: [u64],
-  capacity: Capacity,
-  window_size: WindowSize,
-  history: History,
 ) -> ProofOnly<Bool> {
-  proved require keeps_to(watch, capacity, window_size, history) and watch.meter.length == 0
-  require random_numbers.size == keys.size == window_size
+  require watch.meter.length == 0 and random_numbers.size == keys.size == watch.window_size
 
   claim result
 
-  var meter = Meter<K>.new(capacity)
+  var meter = Meter<K>.new(watch.meter.capacity)
   for at, key in keys {
-    invariant keeps_to(watch, capacity, window_size, history)
+    invariant watch.window_size == keys.size
     invariant identical(watch.meter, meter) and meter.length == at
 
     meter.add(key, random_numbers[at])
     if watch.add(key, random_numbers[at]) is some(report) {
       return proof_only(
-        at == window_size - 1
+        at == keys.size - 1
           and identical(some(report.reading), meter.reading())
           and identical(report.dominant_key, meter.dominant_key())
       )
@@ -335,57 +331,36 @@ fn window_reads_as_new_meter<K: Key + Copy + Owned>(
   proof_only(false)
 }
 
+// The types of key that all of this is proved for.
+
 // A generic function is only proved for the types that it's called with, so this names them.
-pub fn key_types(ints: [Int], texts: [Text], random_numbers: [u64], capacity: Capacity) {
-  _ = reading_of(ints, random_numbers, capacity)
-  _ = reading_of(texts, random_numbers, capacity)
-  _ = reading_of_repeats(ints[0], random_numbers, capacity)
-  _ = reading_of_repeats(texts[0], random_numbers, capacity)
-  _ = dominant_key_of(ints, random_numbers, capacity)
-  _ = dominant_key_of(texts, random_numbers, capacity)
+pub fn key_types(ints: Inputs<Int>, texts: Inputs<Text>) {
+  call_all(ints)
+  call_all(texts)
 }
 
-// This does the same for the laws about a watch.
-pub fn watch_key_types(
-  ints: [Int],
-  texts: [Text],
-  int_steps: [Step<Int>],
-  text_steps: [Step<Text>],
-  random_numbers: [u64],
+pub data Inputs<K: Key + Copy + Owned> {
+  keys: List<K>,
+  random_numbers: List<u64>,
+  steps: List<Step<K>>,
   capacity: Capacity,
   window_size: WindowSize,
   history: History,
   drop: DropBits,
-  edit of_ints: Watch<Int>,
-  edit of_texts: Watch<Text>,
-) {
-  proved require keeps_to(of_ints, capacity, window_size, history) and of_ints.meter.length == 0
-  proved require keeps_to(of_texts, capacity, window_size, history) and of_texts.meter.length == 0
-
-  _ = watch_of(ints, random_numbers, capacity, window_size, history, drop)
-  _ = watch_of(texts, random_numbers, capacity, window_size, history, drop)
-  _ = window_reads_as_new_meter(of_ints, ints, random_numbers, capacity, window_size, history)
-  _ = window_reads_as_new_meter(of_texts, texts, random_numbers, capacity, window_size, history)
-  _ = reports_with_changes(int_steps, capacity, window_size, history, drop)
-  _ = reports_with_changes(text_steps, capacity, window_size, history, drop)
-  _ = changes_leave_windows_alone(of_ints, int_steps)
-  _ = changes_leave_windows_alone(of_texts, text_steps)
-  _ = of_ints.unfinished_reading()
-  _ = of_texts.unfinished_reading()
-  of_ints.relearn()
-  of_texts.relearn()
-  _ = alarms_report_truly(of_ints, drop, int_steps)
-  _ = alarms_report_truly(of_texts, drop, text_steps)
-  of_ints.set_drop(drop)
-  of_texts.set_drop(drop)
-  of_ints.set_history(history)
-  of_texts.set_history(history)
+  watch: Watch<K>,
 }
 
-spec fn distinct_count<K: Exact>(keys: [K]) -> Int {
-  claim if keys.size >= 1 and every key in keys { key == keys[0] } { result == 1 }
+// Calls each law, and each method that no law calls. This never runs, and the order doesn't matter,
+// since each is proved for all the arguments that meet its own `require`.
+fn call_all<K: Key + Copy + Owned>(inputs: Inputs<K>) {
+  Inputs { keys, random_numbers, steps, capacity, window_size, history, drop, watch } = inputs
+  _ = reading_of(keys, random_numbers, capacity)
+  _ = reading_of_repeats(keys[0], random_numbers, capacity)
+  _ = dominant_key_of(keys, random_numbers, capacity)
+  _ = alarms_report_truly(watch, steps)
+  _ = changes_leave_windows_alone(watch, steps)
+  _ = window_reads_as_new_meter(watch, keys, random_numbers)
 
-  last = keys.last() else return 0
-  earlier = keys[..keys.size - 1]
-  distinct_count(earlier) + Int(not earlier.has(last))
+  var (running, _) = watch_of(steps, capacity, window_size, history, drop)
+  running.relearn()
 }
