@@ -53,23 +53,49 @@ spec fn could_be_from(tallies: [Tally], length: Int) -> Bool {
   (every tally in tallies { tally.count >= 1 }) and tallies.sum(tally => tally.count) <= length
 }
 
+// What the tallies hold, which decides how the uncounted positions are estimated.
+type Makeup =
+  // An ordinary sample, or the exact counts. This is the usual case.
+  | sample
+  // A dominant key, and any sample of the others.
+  | dominant(Tally)
+  // Only a key that was spared while it was dominant, and so has an older rate. It was kept for
+  // being common, and not by chance, so by itself it's no sample of the others.
+  | only_spared
+
+fn makeup_of(tallies: [Tally], length: Int, rate: Rate) -> Makeup {
+  if tallies.first_where(tally => tally.is_dominant(length)) is some(tally) {
+    return :dominant(tally)
+  }
+
+  if tallies.any(tally => tally.rate == rate) { :sample } else { :only_spared }
+}
+
 fn total_surprise(tallies: [Tally], length: Int, rate: Rate) -> F64 {
   proved require length >= 1 and could_be_from(tallies, length)
 
   claim result.abs() <= 1e57
 
   uncounted = F64(uncounted_positions(tallies, length))
-  dominant = tallies.first_where(tally => tally.is_dominant(length)) else {
-    sample = Sample.of(tallies, length)
-    if tallies.any(tally => tally.rate == rate) { return sample.surprise_with(uncounted) }
-
-    // A key with an older rate was spared while it was dominant. It was kept for being common, and
-    // not by chance, so by itself it's no sample of the others.
-    return sample.surprise_with_strays(uncounted)
+  match makeup_of(tallies, length, rate) {
+    :sample => Sample.of(tallies, length).surprise_with(uncounted)
+    :dominant(tally) => surprise_with_dominant(tally, tallies, length, uncounted)
+    :only_spared => Sample.of(tallies, length).surprise_with_strays(uncounted)
   }
+}
 
-  prove dominant.count + uncounted_positions(tallies, length) <= length
-  prove 0.0 <= uncounted <= F64(length - dominant.count) <= F64(dominant.count)
+// Without `inline`, a reading with a dominant key was measured to be 3% slower.
+inline fn surprise_with_dominant(
+  dominant: Tally,
+  tallies: [Tally],
+  length: Int,
+  uncounted: F64,
+) -> F64 {
+  proved require length >= 1 and could_be_from(tallies, length)
+  proved require dominant.is_dominant(length) and dominant.count <= length
+  proved require 0.0 <= uncounted <= F64(length - dominant.count) <= F64(dominant.count)
+
+  claim result.abs() <= 1e57
 
   // The dominant key missed its own share of the uncounted positions, which is none if it was
   // never thinned. The other keys' sample only stands for what's left.
