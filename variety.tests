@@ -1,10 +1,6 @@
+import ./tests/meters { meter_of }
 import ./tests/plain
-
-fn meter_of(keys: [Int], capacity: Capacity, seed: Int = 0) -> Meter<Int> {
-  var meter = Meter<Int>.new(capacity), rng = random.new(seed)
-  for key in keys { meter.add(key, rng.next()) }
-  meter
-}
+import ./tests/ranges { OneOfEightKeys, OneToEight }
 
 fn reading_of(keys: [Int], capacity: Capacity, seed: Int = 0) -> Reading {
   meter_of(keys, capacity, seed).reading() else panic("the stream is empty")
@@ -30,11 +26,10 @@ test "keys that all differ read as much as their number allows, and no more" {
   expect F64(length) - 1e-9 <= reading.equivalent_keys <= F64(length)
 }
 
-// With so few keys and so little room, generated streams both repeat and overflow.
-type FewKeys = Int where 0 <= it < 8
-type Small = Int where 1 <= it <= 8
-
-test "each reading agrees with a list of all the keys" (stream: [(FewKeys, u64)], capacity: Small) {
+test "each reading agrees with a list of all the keys" (
+  stream: [(OneOfEightKeys, u64)],
+  capacity: OneToEight,
+) {
   var meter = Meter<Int>.new(capacity), keys = List<Int>()
   for (key, random_number) in stream {
     meter.add(key, random_number)
@@ -62,7 +57,10 @@ test "one key among strays that all differ reads its real entropy, however small
   expect not reading.is_exact and reading.bits.is_near(plain.entropy_of(keys), 1e-12)
 }
 
-test "a key that's dominant from the start is never miscounted" (strays: [u8], capacity: Small) {
+test "a key that's dominant from the start is never miscounted" (
+  strays: [u8],
+  capacity: OneToEight,
+) {
   keys = [-1] + strays.flat_map(stray => [-1, Int(stray)])
   expect meter_of(keys, capacity).tallies.get(-1)?.count == strays.size + 1
 }

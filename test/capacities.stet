@@ -3,6 +3,7 @@
 
 import random { Rng }
 import variety { Capacity, Meter }
+import ../tests/hardest
 
 const length = 1_000_000
 const runs = 40
@@ -11,7 +12,7 @@ type Shape = half_strays | long_tail | uniform | nearly_constant
 
 fn key_at(shape: Shape, at: Int, capacity: Capacity, edit rng: Rng) -> Int {
   match shape {
-    :half_strays => if rng.chance(0.5) { -1 - rng.below(capacity / 2) } else { at }
+    :half_strays => hardest.key_at(at, common_keys: capacity / 2, edit rng)
     :long_tail => F64(length).pow(rng.float()).to_int_clamped()
     :uniform => rng.below(250_000)
     :nearly_constant => if rng.chance(0.99) { -1 } else { rng.below(10_000) }

@@ -3,16 +3,16 @@
 
 import random { Rng }
 import variety { Capacity, DropBits, Verdict, Watch }
+import ../tests/hardest
 
 const advised_drops = [(64, 5.0), (256, 2.5), (1024, 1.0), (4096, 0.5)]
 
 // A history of 1 has the noisiest baseline.
 const history = 1
 
-// Half of the ordinary traffic is common keys, and half never recurs.
 fn key_at(at: Int, is_flood: Bool, capacity: Capacity, edit rng: Rng) -> Int {
   if is_flood and rng.chance(0.9) { return -1 }
-  if rng.chance(0.5) { -1 - rng.below(capacity / 2) } else { at }
+  hardest.key_at(at, common_keys: capacity / 2, edit rng)
 }
 
 fn expected_verdict(window: Int, flood_window: Int) -> Verdict {

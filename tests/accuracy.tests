@@ -1,7 +1,9 @@
 // Compares estimates with the real entropy, on streams of many shapes that overflow the meter.
 
 import random { Rng }
-import variety { Capacity, Meter }
+import variety { Capacity }
+import ./hardest
+import ./meters { meter_with }
 import ./plain
 
 const length = 20_000
@@ -42,9 +44,8 @@ fn key_at(shape: Shape, at: Int, capacity: Capacity, edit rng: Rng) -> Int {
     :sixty_forty => if rng.chance(0.6) { -1 } else { rng.below(capacity) }
     :late_dominant_key => if at < length * 45 / 100 { rng.below(2 * capacity) } else { -1 }
 
-    // This is the hardest shape that's known. Common keys take up half of the meter, and the rest
-    // has to show how much of the stream never recurs.
-    :half_strays => if rng.chance(0.5) { -1 - rng.below(capacity / 2 + 1) } else { at }
+    // The extra key is so that there's a common one even at capacity 1.
+    :half_strays => hardest.key_at(at, common_keys: capacity / 2 + 1, edit rng)
   }
 }
 
@@ -63,8 +64,7 @@ fn errors<K: Key + Ordered + Copy + Owned>(
 ) -> List<F64> {
   real = plain.entropy_of(keys)
   List.filled_by(runs, run => {
-    var meter = Meter<K>.new(capacity)
-    for at, key in keys { meter.add(key, random_number(run, at)) }
+    meter = meter_with(keys, capacity, at => random_number(run, at))
     reading = meter.reading() else panic("keys were added")
     expect not reading.is_exact
     reading.bits - real
@@ -83,11 +83,8 @@ fn error_limit(keys: [Int], capacity: Capacity) -> F64 {
 test "a meter with just enough room reads the real entropy, and one with less isn't exact" {
   keys = keys_of(each(Shape.all), 256)
   distinct = Set.of(keys).size
-  var fitting = Meter<Int>.new(distinct), cramped = Meter<Int>.new(distinct - 1)
-  for key in keys {
-    fitting.add(key, 0)
-    cramped.add(key, 0)
-  }
+  fitting = meter_with(keys, distinct, _ => 0)
+  cramped = meter_with(keys, distinct - 1, _ => 0)
 
   reading = fitting.reading() else panic("keys were added")
   expect reading.is_exact and reading.bits.is_near(plain.entropy_of(keys), 1e-10)

@@ -2,13 +2,13 @@
 
 import random { Rng }
 import variety { Capacity, DominantKey, Meter }
+import ./meters { meter_of }
+import ./ranges { OneOfFourKeys, OneToFour }
 
 const common = -1
 
 fn dominant_key_of(keys: [Int], capacity: Capacity, seed: Int) -> DominantKey<Int>? {
-  var meter = Meter<Int>.new(capacity), rng = random.new(seed)
-  for key in keys { meter.add(key, rng.next()) }
-  meter.dominant_key()
+  meter_of(keys, capacity, seed).dominant_key()
 }
 
 fn different(count: Size) -> List<Int> { List.filled_by(count, at => at) }
@@ -56,13 +56,9 @@ test "a meter of capacity 64 names a key with 60%, wherever in the stream it is"
   }
 }
 
-// With so few keys and so little room, generated streams both overflow and have a dominant key.
-type FewKeys = Int where 0 <= it < 4
-type Small = Int where 1 <= it <= 4
-
 test "the named key agrees with a list of all the keys" (
-  stream: [(FewKeys, u64)],
-  capacity: Small,
+  stream: [(OneOfFourKeys, u64)],
+  capacity: OneToFour,
 ) {
   var meter = Meter<Int>.new(capacity), keys = List<Int>()
   for (key, random_number) in stream {

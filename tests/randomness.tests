@@ -2,6 +2,8 @@
 
 import random
 import variety { DominantKey, Meter }
+import ./meters { meter_with }
+import ./ranges { OneOfEightKeys, OneToEight }
 
 const long_tail = long_tail_of(2000)
 
@@ -12,9 +14,7 @@ fn long_tail_of(length: Size) -> List<Int> {
 
 // Reads the long tail with a meter that it overflows. A position is passed to random_number.
 fn estimate(random_number: fn(Int) -> u64) -> F64 {
-  var meter = Meter<Int>.new(32)
-  for at, key in long_tail { meter.add(key, random_number(at)) }
-  reading = meter.reading() else panic("keys were added")
+  reading = meter_with(long_tail, 32, random_number).reading() else panic("keys were added")
   expect not reading.is_exact
   reading.bits
 }
@@ -26,22 +26,19 @@ test "every bit of a random number changes the sample" {
   expect Set.of(numbers.map(number => estimate(_ => number).bits())).size == numbers.size
 }
 
-// With so few keys and so little room, generated streams both repeat and overflow.
-type FewKeys = Int where 0 <= it < 8
-type Small = Int where 1 <= it <= 8
-data Step { key: FewKeys, random_number: u64, is_read: Bool }
+data Step { key: OneOfEightKeys, random_number: u64, is_read: Bool }
 
 test "the same keys and numbers read the same, whether or not they're read on the way" (
   steps: [Step],
-  capacity: Small,
+  capacity: OneToEight,
 ) {
   var watched = Meter<Int>.new(capacity)
   for at, step in steps {
     watched.add(step.key, step.random_number)
     if not step.is_read and at < steps.size - 1 { continue }
 
-    var unread = Meter<Int>.new(capacity)
-    for earlier in steps[..at + 1] { unread.add(earlier.key, earlier.random_number) }
+    keys = steps[..at + 1].map(earlier => Int(earlier.key))
+    unread = meter_with(keys, capacity, earlier => steps[earlier].random_number)
     expect watched.reading() == unread.reading()
     expect watched.exact_count(step.key) == unread.exact_count(step.key)
   }
@@ -69,11 +66,8 @@ test "known keys and numbers give the same estimates, to the last digit" {
     (64, 400, 3.632215789305228, some(DominantKey { key: -1, count: 600 })),
   )
 
-  var meter = Meter<Int>.new(capacity)
-  for at in 0..1000 {
-    meter.add(if at < flood_from { at * at % 211 } else { -1 }, u64(at))
-  }
-
+  keys = List.filled_by(1000, at => if at < flood_from { at * at % 211 } else { -1 })
+  meter = meter_with(keys, capacity, at => u64(at))
   expect meter.reading() is some(reading) and reading.bits == bits and not reading.is_exact
   expect meter.dominant_key() == dominant
 }

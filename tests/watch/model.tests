@@ -2,6 +2,7 @@
 
 import random
 import variety { Meter, Report, Verdict, Watch }
+import ../ranges { OneOfEightKeys, OneToFive }
 
 data Settings { capacity: Int, window_size: Int, history: Int, drop: F64 }
 
@@ -95,9 +96,12 @@ fn Model.add(edit self, key: Int, random_number: u64) -> Report<Int>? {
   report
 }
 
-type FewKeys = Int where 0 <= it < 8
-type Small = Int where 1 <= it <= 5
-type Step = add(FewKeys, u64) | read | relearn | set_history(Small) | set_drop(quarters: Small)
+type Step =
+  | add(OneOfEightKeys, u64)
+  | read
+  | relearn
+  | set_history(OneToFive)
+  | set_drop(quarters: OneToFive)
 
 // Returns the verdicts that both gave.
 fn expect_agreement(settings: Settings, steps: [Step]) -> Set<Verdict> {
@@ -132,9 +136,9 @@ fn expect_agreement(settings: Settings, steps: [Step]) -> Set<Verdict> {
 
 test "a watch agrees with the model" (
   steps: [Step],
-  capacity: Small,
-  window_size: Small,
-  history: Small,
+  capacity: OneToFive,
+  window_size: OneToFive,
+  history: OneToFive,
 ) {
   settings = Settings { capacity, window_size, history, drop: each(0.5, 1.0) }
   _ = expect_agreement(settings, steps)
