@@ -6,14 +6,15 @@ import ../ranges { OneOfEightKeys, OneToFive }
 
 data Settings { capacity: Int, window_size: Int, history: Int, drop: F64 }
 
+// A report, with the drop at that time.
+data Judged { report: Report<Int>, drop: F64 }
+
 type Model {
   settings: Settings,
   unfinished: List<(Int, u64)> = [],
   windows: Int = 0,
-  // Every report since it last relearned.
-  reports: List<Report<Int>> = [],
-  // The drop at the time of each of those.
-  drops: List<F64> = [],
+  // Every window since it last relearned.
+  judged: List<Judged> = [],
   // How many of those were already forgotten when the history last changed.
   forgotten: Int = 0,
   // Whether it had finished learning by then.
@@ -26,10 +27,10 @@ fn Model.meter(self) -> Meter<Int> {
   meter
 }
 
-fn is_alarming(report: Report<Int>) -> Bool { report.verdict is :lost | :still_lost }
+fn Judged.is_alarming(self) -> Bool { @report.verdict is :lost | :still_lost }
 
 fn Model.normal_bits(self) -> List<F64> {
-  @reports.filter(report => not is_alarming(report)).map(report => report.reading.bits)
+  @judged.filter(window => not window.is_alarming()).map(window => window.report.reading.bits)
 }
 
 fn Model.remembered(self) -> List<F64> {
@@ -46,7 +47,7 @@ fn Model.set_history(edit self, history: Int) {
 
 fn Model.baseline(self) -> F64? {
   if not @has_learned() { return none }
-  if @reports.last() is some(last) and is_alarming(last) { return last.baseline }
+  if @judged.last() is some(last) and last.is_alarming() { return last.report.baseline }
 
   var bits = @remembered()
   while bits.size > 2 {
@@ -59,15 +60,15 @@ fn Model.baseline(self) -> F64? {
 
 // An alarm starts at the first report after the last normal one.
 fn Model.starting_drop(self) -> F64 {
-  last_normal = @reports.find_last_where(report => not is_alarming(report))
+  last_normal = @judged.find_last_where(window => not window.is_alarming())
     else panic("a watch learns before any alarm")
-  @drops[last_normal + 1]
+  @judged[last_normal + 1].drop
 }
 
 fn Model.verdict(self, bits: F64) -> Verdict {
   baseline = @baseline() else return :learning
-  if @reports.last() is some(last) and is_alarming(last) {
-    if last.reading.bits - bits >= @settings.drop { return :lost }
+  if @judged.last() is some(last) and last.is_alarming() {
+    if last.report.reading.bits - bits >= @settings.drop { return :lost }
     smaller_drop = min(@starting_drop(), @settings.drop)
     if baseline - bits < smaller_drop / 2.0 { :recovered } else { :still_lost }
   } else {
@@ -91,8 +92,7 @@ fn Model.add(edit self, key: Int, random_number: u64) -> Report<Int>? {
   }
 
   @unfinished.clear()
-  @reports.push(report)
-  @drops.push(@settings.drop)
+  @judged.push(Judged { report, drop: @settings.drop })
   report
 }
 
@@ -118,7 +118,7 @@ fn expect_agreement(settings: Settings, steps: [Step]) -> Set<Verdict> {
       :read => expect watch.unfinished_reading() == model.meter().reading()
       :relearn => {
         watch.relearn()
-        model = Model { ..model, reports: [], drops: [], forgotten: 0, had_learned: false }
+        model = Model { ..model, judged: [], forgotten: 0, had_learned: false }
       }
       :set_history(windows) => {
         watch.set_history(windows)
@@ -134,6 +134,23 @@ fn expect_agreement(settings: Settings, steps: [Step]) -> Set<Verdict> {
   verdicts
 }
 
+// Generated steps relearn too often for a long history to fill, or for an alarm to last. These
+// seldom do, and only change the settings if they're given a chance of that.
+fn long_run(seed: Int, change_chance: F64?) -> List<Step> {
+  var rng = random.new(seed), key_count = 8
+  List.filled_by(3000, _ => {
+    if rng.chance(0.05) { key_count = [1, 2, 4, 8, 8][rng.below(5)] }
+    if rng.chance(0.004) { return Step.relearn }
+    if change_chance is some(chance) {
+      if rng.chance(chance) { return Step.set_history(1 + rng.below(5)) }
+      if rng.chance(chance) { return Step.set_drop(1 + rng.below(5)) }
+    }
+
+    if rng.chance(0.2) { return Step.read }
+    Step.add(rng.below(key_count), rng.next())
+  })
+}
+
 test "a watch agrees with the model" (
   steps: [Step],
   capacity: OneToFive,
@@ -145,7 +162,6 @@ test "a watch agrees with the model" (
   _ = expect_agreement(settings, steps.filter(step => step is :add(_, _) | :read | :relearn))
 }
 
-// Generated steps relearn too often for a long history to fill, or for an alarm to last.
 test "a watch agrees with the model through many alarms, whether or not its windows overflow" {
   settings = Settings {
     capacity: each(1, 3, 8),
@@ -154,14 +170,7 @@ test "a watch agrees with the model through many alarms, whether or not its wind
     drop: each(0.5, 1.0),
   }
 
-  var rng = random.new(2027), key_count = 8
-  steps = List.filled_by(3000, _ => {
-    if rng.chance(0.05) { key_count = [1, 2, 4, 8, 8][rng.below(5)] }
-    if rng.chance(0.004) { return Step.relearn }
-    if rng.chance(0.2) { return Step.read }
-    Step.add(rng.below(key_count), rng.next())
-  })
-
+  steps = long_run(seed: 2027, change_chance: none)
   expect expect_agreement(settings, steps) == Set.of(Verdict.all)
 }
 
@@ -170,15 +179,6 @@ test "a watch agrees with the model while its settings keep changing" {
 
   // At the higher chance, there are often several changes within one window.
   change_chance = each(0.03, 0.3)
-  var rng = random.new(each(0..5)), key_count = 8
-  steps = List.filled_by(3000, _ => {
-    if rng.chance(0.05) { key_count = [1, 2, 4, 8, 8][rng.below(5)] }
-    if rng.chance(0.004) { return Step.relearn }
-    if rng.chance(change_chance) { return Step.set_history(1 + rng.below(5)) }
-    if rng.chance(change_chance) { return Step.set_drop(1 + rng.below(5)) }
-    if rng.chance(0.2) { return Step.read }
-    Step.add(rng.below(key_count), rng.next())
-  })
-
+  steps = long_run(seed: each(0..5), change_chance)
   expect expect_agreement(settings, steps) == Set.of(Verdict.all)
 }
