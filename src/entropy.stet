@@ -92,7 +92,7 @@ inline fn surprise_with_dominant(
   uncounted: F64,
 ) -> F64 {
   proved require length >= 1 and could_be_from(tallies, length)
-  proved require dominant.is_dominant(length) and dominant.count <= length
+  proved require 0 <= dominant.count <= length
   proved require 0.0 <= uncounted <= F64(length - dominant.count) <= F64(dominant.count)
 
   claim result.abs() <= 1e57

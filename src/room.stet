@@ -12,7 +12,8 @@ pub fn make_room<K: Key + Copy + Owned>(
   length: Int,
   edit rng: Rng,
 ) -> Bool {
-  proved require ticket < rate and length >= 0 and tallies.size >= 1 and are_counted(tallies)
+  require ticket < rate and length >= 0 and tallies.size >= 1
+  proved require are_counted(tallies)
 
   claim rate < old rate and is_thinned(old tallies, tallies, length)
   claim if result { tallies.size < old tallies.size } else { tallies.size >= 1 }
