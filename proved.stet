@@ -315,7 +315,6 @@ fn window_reads_as_new_meter<K: Key + Copy + Owned>(
 
   var meter = Meter<K>.new(watch.meter.capacity)
   for at, key in keys {
-    invariant watch.window_size == keys.size
     invariant identical(watch.meter, meter) and meter.length == at
 
     meter.add(key, random_numbers[at])
