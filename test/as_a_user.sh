@@ -1,5 +1,5 @@
 #!/bin/sh
-# Adds the package to a new program, as a user would, and tries the README's examples there.
+# Adds the package to a new program, as a user would, and releases and runs programs there.
 set -eu
 
 package=$PWD
@@ -10,18 +10,74 @@ mkdir src
 cp "$package/package.stet" .
 stet add "$package" my/variety
 
+status=0
+
+report() {
+  echo "$name, with ${rule:-no rule against panics}: $1"
+  status=1
+}
+
+# Takes a name, a program and what it has to print. The program is released with and without a rule
+# of its own against panics. A fourth argument is a sed script that picks out the part to compare.
+check_release() {
+  name=$1
+  for rule in '' 'must only panic explicitly'; do
+    printf '%s\n\n%s\n' "$rule" "$2" > src/main.stet
+    if ! stet release > log 2>&1; then
+      report "the release was refused"
+      grep error: log || cat log
+      continue
+    fi
+
+    for command in out/main 'stet run src/main.stet'; do
+      $command > printed || report "$command exited with $?"
+      test "$(sed "${4:-}" printed)" = "$3" || report "$command printed $(cat printed)"
+    done
+  done
+}
+
 example() {
   awk -v wanted="$1" '/^```/ { inside = /stet/ && ++seen == wanted; next } inside' "$package/README.md"
 }
 
-example 1 > src/main.stet
-test "$(stet run src/main.stet)" = "1.5 bits, like 2.8 equally common keys (exact)"
+# Takes a watch's type and settings, how many keys to add, each key, and what to print for a report.
+watch_program() {
+  cat <<END
+import random
+import my/variety { Watch }
 
-example 2 > src/main.stet
-test "$(stet run src/main.stet)" = "window 9 lost variety
+fn main() {
+  var watch = $1
+  var rng = random.new(Random.below(Int.max_value()))
+  for at in 0..$2 {
+    if watch.add($3, rng.next()) is some(report) { Console.print($4) }
+  }
+}
+END
+}
+
+check_release "The README's meter" "$(example 1)" "1.5 bits, like 2.8 equally common keys (exact)"
+
+check_release "The README's watch" "$(example 2)" "window 9 lost variety
 free tickets came at least 10000 times"
 
-# With this line, a user's release proves the package's guards again. That can fail even though the
-# package's own proofs pass, as it did when a `proved require` was worded another way.
-{ echo 'must only panic explicitly'; echo; example 2; } > src/main.stet
-stet release
+demo=$(sed 's|^import variety|import my/variety|' "$package/demo/main.stet")
+verdicts='learning,learning,learning,steady,lost,still lost,recovered,lost,still lost'
+check_release "The demo" "$demo" "$(echo "$verdicts" | tr , '\n')" 's/.*): //; s/,.*//'
+
+check_release "Rounded bits" \
+  "$(watch_program 'Watch<Text>.new(1024, 20_000, 3, 2.0)' 180_000 '"p {at % 500}"' \
+    'report.reading.bits.to_fixed(2)')" \
+  "$(yes 8.97 | head -n 9)"
+
+check_release "Rounded equivalent keys" \
+  "$(watch_program 'Watch<Int>.new(1024, 20_000, 3, 2.0)' 180_000 'at % 500' \
+    'report.reading.equivalent_keys.to_fixed(1)')" \
+  "$(yes 500.0 | head -n 9)"
+
+check_release "A rounded constant" \
+  "$(watch_program 'Watch<Int>.new(1024, 10_000, 3, 1.0)' 50_000 'at % 500' \
+    '"{report.number} {1.5.to_fixed(1)}"')" \
+  "$(printf '%s 1.5\n' 1 2 3 4 5)"
+
+exit $status
