@@ -4,6 +4,9 @@
 
 pub module
 
+// A user's release proves the guards of generic code again, for its own keys, and can't be relied
+// on to use claims for that. So a guard that needs one belongs in code that isn't generic.
+// `stet check -v variety.stet` lists those as "left to the prover of claims".
 must only panic explicitly
 
 import random
