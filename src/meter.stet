@@ -31,7 +31,7 @@ pub type Meter<K: Key + Copy + Owned> {
   pub readonly length: Int,
   rate: Rate,
   tallies: Map<K, Tally>,
-}
+} where length >= 0
   // However long the stream is, no more keys are kept than the caller allowed.
   claim @tallies.size <= @capacity
   claim every _, tally in @tallies { tally.count >= 1 }
