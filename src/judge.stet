@@ -12,6 +12,13 @@ pub type Verdict = learning | steady | lost | still_lost | recovered
 // that no fall or median overflows or is NaN.
 pub type Bits = F64 where 0.0 <= it <= 64.0
 
+// This conversion's guard needs claims, so it's kept out of the watch's generic code.
+pub fn to_bits(value: F64) -> Bits {
+  proved require 0.0 <= value <= 64.0
+
+  value
+}
+
 // A loss of variety that hasn't yet recovered.
 pub data Alarm {
   // What the first lost window was judged against.

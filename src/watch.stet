@@ -101,7 +101,7 @@ pub fn Watch.add(edit self, key: K, random_number: u64) -> Report<K>? {
   @meter = Meter<K>.new(@meter.capacity)
   @finished_windows += 1
 
-  (baseline, verdict) = @judge.judge(reading.bits)
+  (baseline, verdict) = @judge.judge(judge.to_bits(reading.bits))
   Report { number: @finished_windows, reading, dominant_key, baseline, verdict }
 }
 
