@@ -34,7 +34,7 @@ pub fn Tally.is_dominant(self, length: Int) -> Bool { @count > length / 2 }
 // Makes the tally what it might have been if the lower rate had applied from the start. That
 // leaves a count of 0 if none of the key's positions would have been picked.
 pub fn Tally.thin(edit self, rate: Rate, edit rng: Rng) {
-  require @count >= 1
+  proved require @count >= 1
 
   claim 0 <= @count <= old @count
 
