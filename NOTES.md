@@ -1,5 +1,11 @@
 # Notes
 
+## Open question
+- Does a program's "rule of its own against panics" include `must not panic`? Rule 14 takes it to
+  mean `must only panic explicitly`. The stricter line also refuses the package's checks of
+  logarithms and its counts of keys and windows, so passing it would mean dropping those checks and
+  limiting a stream's length.
+
 ## Rules that must always hold
 1. While my distinct keys fit in memory, their counts are exact and the result says so. Once they
    don't, it never says so again.
@@ -25,6 +31,8 @@
     and during an alarm, the bits of the report before it.
 12. A watch that has finished learning only learns again when I tell it to relearn.
 13. Giving a setting the value that it already has changes nothing.
+14. I can release a program that adds the package, whether or not it rounds numbers or says
+    `must only panic explicitly`. That includes the README's examples and the demo.
 
 ## Other rules
 - Random numbers that are small or repeat still give a fair sample. They only have to be

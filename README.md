@@ -9,7 +9,8 @@ when the variety falls.
 
 ## Measuring a stream
 Add the package to your program with `stet add PATH/TO/THIS/FOLDER my/variety`. Then put this in
-src/main.stet, and run it with `stet run src/main.stet`.
+src/main.stet, and run it with `stet run src/main.stet`, or ship it with `stet release`. Your
+program may say `must only panic explicitly`, but adding a key won't pass `must not panic`.
 
 ```stet
 import random
@@ -222,5 +223,6 @@ number, even if it's labeled exact.
 - A watch refuses settings that are out of range, whether it's new or running.
 - Every bit of a random number affects the sample. The same keys and numbers give the same readings,
   whether or not others were taken on the way.
-- A record or a tuple works as a meter's key, and a Char as a watch's. No other type of key is
-  tried.
+- A record, a tuple or a Char works as a meter's or a watch's key. No other type of key is tried.
+- A new program that adds the package can be released, with or without `must only panic explicitly`.
+  That's tried on both examples, the demo, and programs that make every call and round the readings.
